@@ -1,0 +1,24 @@
+# Notes
+
+## Open questions
+- **How closely should it follow Hermes?** Where Hermes's usual rules would break rule 4 or 5 below,
+  the rule wins. That makes two differences:
+  - A replica doesn't acknowledge a write that's older than the one it holds, even a plain write.
+    Otherwise that write could become readable between a conditional update and the version that
+    the update was based on. An overtaken plain write still succeeds, once a newer one is readable.
+  - An author doesn't report that its conditional update lost until a newer write is readable, and
+    doesn't acknowledge replays of the update meanwhile. Otherwise a replay could finish an update
+    whose client had been told that it lost.
+- **May a node join, or come back?** The spec only says that membership changes. Here it only
+  shrinks: a crashed node never restarts, and a removed node stays out.
+- **Who decides the membership?** One service that never fails, though its messages can be lost or
+  late. A real deployment would replicate it by consensus.
+
+## Rules that must always hold
+1. A replica never answers from an invalidated copy.
+2. A read never returns something older than a write that completed before it began.
+3. Of competing conditional updates based on one version, at most one succeeds.
+4. A conditional update never overwrites a write that its client hadn't seen.
+5. A read only returns what somebody wrote, and never an update whose client was told that it lost.
+6. A node is removed only after its permission to read (its lease) has expired.
+7. If a write's author crashes, the survivors finish or replace the write, and end up agreeing.
