@@ -1,0 +1,132 @@
+// The Hermes rules, for one node's copy of one record. They know nothing of time or the network.
+import ./membership { View }
+import ./records { Answer, Location, NodeId, Operation, Stamp, Version, WriteKind, blank }
+
+pub type Body =
+  | invalidate(Version)  // This carries the value, so that any receiver can finish the write.
+  | acknowledge(Stamp)
+  | validate(Stamp)
+
+pub data Message { sender: NodeId, epoch: Size, body: Body }
+
+pub type State =
+  | valid
+  | invalid       // Another node is expected to validate the version.
+  | coordinating  // This node is collecting acknowledgments, as the author or in a replay.
+
+// A write that this node began, and whose client is still waiting.
+pub data OwnWrite { stamp: Stamp, kind: WriteKind }
+
+pub type Service =
+  | not_ready  // Ask again when the copy is valid.
+  | answered(Answer)
+  | began(Message)  // Send this to the other members. `take_answer` gives the answer later.
+
+pub type Replica {
+  pub readonly id: NodeId,
+  pub readonly view: View,
+  pub readonly held: Version = blank,
+  pub readonly state: State = :valid,
+  pub readonly acknowledged_by: Set<NodeId> = Set(),  // only meaningful while coordinating
+  pub readonly own_write: OwnWrite? = none,
+}
+
+pub fn Replica.new(id: NodeId, view: View) -> Replica { Replica { id, view } }
+
+pub fn Replica.serve(edit self, operation: Operation) -> Service {
+  // An invalidated copy answers nothing, and a valid one answers a read at once, from what it
+  // holds.
+  claim (result is :not_ready) == (old @state != :valid or old @own_write is not none)
+  claim if operation is :read and result is not :not_ready { result == :answered(:found(@held)) }
+  claim if result is not :began(_) { identical(self, old self) }
+
+  if @state != :valid or @own_write is not none { return :not_ready }
+  match operation {
+    :read => :answered(:found(@held))
+    :write(location) => :began(@begin(:plain, location))
+    :update(location, expected) if expected == @held.stamp => :began(@begin(:conditional, location))
+    :update(_, _) => :answered(:outdated(@held.stamp))
+  }
+}
+
+// Returns an acknowledgment for the sender, or a validation for all the other members.
+pub fn Replica.receive(edit self, message: Message) -> Message? {
+  if message.epoch != @view.epoch { return none }
+  match message.body {
+    :invalidate(version) => @receive_invalidation(version)
+    :acknowledge(stamp) => {
+      if stamp == @held.stamp { @acknowledged_by.add(message.sender) }
+      @validate_if_acknowledged()
+    }
+    :validate(stamp) => {
+      if stamp == @held.stamp { @state = :valid }
+      none
+    }
+  }
+}
+
+// Marks the copy readable if every member holds its version, and returns the message that says so.
+pub fn Replica.validate_if_acknowledged(edit self) -> Message? {
+  if @state != :coordinating or @view.members.any(member => @awaits(member)) { return none }
+  @state = :valid
+  @message(:validate(@held.stamp))
+}
+
+pub fn Replica.awaits(self, member: NodeId) -> Bool {
+  member != @id and not @acknowledged_by.has(member)
+}
+
+// For a copy that has been unreadable for too long. It takes over the write, under the author's
+// stamp, or repeats the invalidation if it's already the coordinator. This is safe at any time.
+pub fn Replica.replay(edit self) -> Message? {
+  if @state == :valid { return none }
+  @state = :coordinating
+  @message(:invalidate(@held))
+}
+
+// Acknowledgments don't carry over to a new view. Since giving one, a member may have received a
+// rival write from a node that has now been removed.
+pub fn Replica.install(edit self, view: View) {
+  @view = view
+  @acknowledged_by.clear()
+}
+
+// Returns the answer to this node's own write, once that or a newer version is readable. A plain
+// write that was overtaken counts as having been overwritten at once.
+pub fn Replica.take_answer(edit self) -> Answer? {
+  claim (result is not none) == (@state == :valid and old @own_write is not none)
+
+  if @state != :valid { return none }
+  own = try @own_write.take()
+  if own.kind == :conditional and own.stamp != @held.stamp { return :lost(own.stamp) }
+  :written(own.stamp)
+}
+
+fn Replica.begin(edit self, kind: WriteKind, location: Location) -> Message {
+  stamp = @held.stamp.next(kind, @id)
+  @adopt(Version { stamp, location }, :coordinating)
+  @own_write = OwnWrite { stamp, kind }
+  @message(:invalidate(@held))
+}
+
+fn Replica.receive_invalidation(edit self, version: Version) -> Message? {
+  // An overtaken write mustn't become readable. Its sender will hear of the newer one.
+  if version.stamp < @held.stamp { return none }
+
+  // While the author of a conditional update is a member, nobody else may finish that update.
+  // Otherwise the author couldn't tell one that lost from one that was finished and overwritten.
+  if @own_write == OwnWrite { stamp: version.stamp, kind: :conditional } { return none }
+
+  if version.stamp > @held.stamp { @adopt(version, :invalid) }
+  @message(:acknowledge(version.stamp))
+}
+
+fn Replica.adopt(edit self, take version: Version, state: State) {
+  @held = version
+  @state = state
+  @acknowledged_by.clear()
+}
+
+fn Replica.message(self, take body: Body) -> Message {
+  Message { sender: @id, epoch: @view.epoch, body }
+}
