@@ -1,0 +1,173 @@
+// One node: a replica of every record, with the lease, the queues and the timeouts around them. It
+// turns each input into outputs, and leaves the clock and the network to its caller.
+import ./membership { Renewal, View }
+import ./records { Answer, NodeId, Operation, Sample, Stamp }
+import ./replica { Message, Replica }
+
+// How often a node expects a tick. It asks to renew its lease at each one.
+pub const tick_interval = 10ms
+
+// How long a version may stay unreadable before the node sends or replays its invalidation.
+const replay_timeout = 30ms
+
+pub type RequestId = Size
+pub data Request { id: RequestId, sample: Sample, operation: Operation }
+
+pub type Input = request(Request) | message(Sample, Message) | renewal(Renewal) | tick
+
+pub type Output =
+  | began(RequestId, Stamp)  // A write got this stamp. It may take effect without being answered.
+  | answer(RequestId, Answer)
+  | send(to: List<NodeId>, Sample, Message)
+  | renew(asked_at: Duration)
+
+data Timeout { stamp: Stamp, due: Duration }
+
+pub type Node {
+  id: NodeId,
+  view: View,
+  lease_until: Duration,
+  pub readonly is_removed: Bool = false,
+  pub readonly replicas: Map<Sample, Replica> = Map(),  // A record that's missing here is blank.
+  waiting: Map<Sample, Deque<Request>> = Map(),
+  writing: Map<Sample, RequestId> = Map(),
+  timeouts: Map<Sample, Timeout> = Map(),  // one for each copy that isn't valid
+}
+
+pub fn Node.new(id: NodeId, view: View, lease_until: Duration) -> Node {
+  Node { id, view, lease_until }
+}
+
+pub fn Node.has_only_valid_copies(self) -> Bool { @timeouts.is_empty() }
+
+// `now` is the time by this node's own clock.
+pub fn Node.handle(edit self, take input: Input, now: Duration) -> List<Output> {
+  var outputs = List<Output>()
+  if @is_removed {
+    if input is :request(request) { outputs.push(:answer(request.id, :refused)) }
+    return outputs
+  }
+
+  match input {
+    :request(request) => {
+      @waiting.get_or_insert(request.sample, Deque()).push_back(request)
+      @advance(request.sample, now, edit outputs)
+    }
+    :message(sample, message) => {
+      if @replica(sample).receive(message) is some(reply) {
+        if reply.body is :acknowledge(_) {
+          outputs.push(:send([message.sender], sample, reply))
+        } else {
+          outputs.push(broadcast(@replica(sample), sample, reply))
+        }
+      }
+
+      @advance(sample, now, edit outputs)
+    }
+    :renewal(:granted(view, until)) => {
+      @lease_until = max(@lease_until, until)
+      if view.epoch > @view.epoch {
+        @view = view
+        for _, edit replica in @replicas { replica.install(view) }
+        for sample in @timeouts.keys() { @replay(sample, now, edit outputs) }
+      }
+    }
+    :renewal(:removed) => @is_removed = true
+    :tick => {
+      outputs.push(:renew(now))
+      overdue = @timeouts.filter((_, timeout) => timeout.due <= now)
+      for sample, _ in overdue { @replay(sample, now, edit outputs) }
+    }
+  }
+
+  if not @has_lease(now) { @refuse_waiting(edit outputs) }
+  outputs
+}
+
+fn Node.has_lease(self, now: Duration) -> Bool { now < @lease_until and not @is_removed }
+
+fn Node.replica(edit self, sample: Str) -> edit Replica {
+  @replicas.get_or_insert_by(sample, () => Replica(@id, @view))
+}
+
+// Addresses a coordinator's message to the members that need it.
+fn broadcast(replica: Replica, sample: Str, take message: Message) -> Output {
+  members = replica.view.members.keys()
+  recipients = if message.body is :invalidate(_) {
+    members.filter(member => replica.awaits(member))
+  } else {
+    members.filter(member => member != replica.id)
+  }
+
+  :send(recipients, sample, message)
+}
+
+fn Node.replay(edit self, sample: Str, now: Duration, edit outputs: List<Output>) {
+  edit replica = @replica(sample)
+  invalidation = replica.replay() else panic("only a copy that isn't valid has a timeout")
+  outputs.push(broadcast(replica, sample, invalidation))
+  _ = @timeouts.swap_remove(sample)
+  @advance(sample, now, edit outputs)
+}
+
+// Does all that can be done for a record until another input comes.
+fn Node.advance(edit self, sample: Str, now: Duration, edit outputs: List<Output>) {
+  loop {
+    @finish_write(sample, edit outputs)
+    if not @has_lease(now) or not @serve_next(sample, edit outputs) { break }
+  }
+
+  @update_timeout(sample, now)
+}
+
+fn Node.finish_write(edit self, sample: Str, edit outputs: List<Output>) {
+  edit replica = @replica(sample)
+
+  // The last member has nobody to wait for, so no acknowledgment would prompt this.
+  if replica.validate_if_acknowledged() is some(validation) {
+    outputs.push(broadcast(replica, sample, validation))
+  }
+
+  if replica.take_answer() is some(answer) {
+    id = @writing.swap_remove(sample) else panic("a replica's own write comes from a request")
+    outputs.push(:answer(id, answer))
+  }
+}
+
+// Serves the record's oldest request. Returns false if there's none, or if it has to keep waiting.
+fn Node.serve_next(edit self, sample: Str, edit outputs: List<Output>) -> Bool {
+  request = @waiting.get(sample)?.first() else return false
+  edit replica = @replica(sample)
+  match replica.serve(request.operation) {
+    :not_ready => return false
+    :answered(answer) => outputs.push(:answer(request.id, answer))
+    :began(invalidation) => {
+      outputs.push(:began(request.id, replica.held.stamp))
+      outputs.push(broadcast(replica, sample, invalidation))
+      @writing[sample] = request.id
+    }
+  }
+
+  _ = @waiting[sample].pop_front()
+  if @waiting[sample].is_empty() { _ = @waiting.swap_remove(sample) }
+  true
+}
+
+// Each new version gets a full timeout, so that a busy record isn't replayed needlessly.
+fn Node.update_timeout(edit self, sample: Str, now: Duration) {
+  replica = @replicas[sample]
+  if replica.state == :valid {
+    _ = @timeouts.swap_remove(sample)
+  } else if @timeouts.get(sample)?.stamp != replica.held.stamp {
+    @timeouts[sample] = Timeout { stamp: replica.held.stamp, due: now + replay_timeout }
+  }
+}
+
+// A write that has begun isn't refused, since it may still take effect.
+fn Node.refuse_waiting(edit self, edit outputs: List<Output>) {
+  for _, queue in @waiting {
+    for request in queue { outputs.push(:answer(request.id, :refused)) }
+  }
+
+  @waiting.clear()
+}

@@ -1,0 +1,79 @@
+import ./records { Version, blank }
+import ./replica { Body }
+
+const by_n0 = Version { stamp: Stamp { counter: 2, author: 0 }, location: "freezer" }
+
+fn node(id: NodeId) -> Node { Node(id, View.first(3), 100ms) }
+
+fn ask(id: RequestId, operation: Operation, sample: Str = "oat") -> Input {
+  :request(Request { id, sample, operation })
+}
+
+fn from(sender: NodeId, body: Body, epoch: Size = 0) -> Message { Message { sender, epoch, body } }
+
+fn invalidated_follower() -> Node {
+  var follower = node(1)
+  _ = follower.handle(:message("oat", from(0, :invalidate(by_n0))), 0ms)
+  follower
+}
+
+test "a read is answered locally, but only under a lease" {
+  var reader = node(0)
+  expect reader.handle(ask(1, :read), 99ms) == [:answer(1, :found(blank))]
+  expect reader.handle(ask(2, :read), 100ms) == [:answer(2, :refused)]
+
+  // A renewal that was overtaken in the network doesn't shorten the lease.
+  for until in [190ms, 105ms] {
+    _ = reader.handle(:renewal(:granted(View.first(3), until)), 110ms)
+  }
+
+  expect reader.handle(ask(3, :read), 120ms) == [:answer(3, :found(blank))]
+}
+
+test "a writer invalidates, repeats that to silent members, and then validates" {
+  var writer = node(0)
+  invalidation = from(0, :invalidate(by_n0))
+  expect writer.handle(ask(1, :write("freezer")), 0ms)
+    == [:began(1, by_n0.stamp), :send([1, 2], "oat", invalidation)]
+  expect writer.handle(:message("oat", from(1, :acknowledge(by_n0.stamp))), 2ms).is_empty()
+  expect writer.handle(:tick, 20ms) == [:renew(20ms)]
+  expect writer.handle(:tick, 30ms) == [:renew(30ms), :send([2], "oat", invalidation)]
+  expect writer.handle(:message("oat", from(2, :acknowledge(by_n0.stamp))), 32ms)
+    == [:send([1, 2], "oat", from(0, :validate(by_n0.stamp))), :answer(1, :written(by_n0.stamp))]
+  expect writer.has_only_valid_copies()
+}
+
+test "a read waits for its own record's validation, and for no other's" {
+  var follower = invalidated_follower()
+  expect follower.handle(ask(1, :read), 1ms).is_empty()
+  expect follower.handle(ask(2, :read, "rye"), 1ms) == [:answer(2, :found(blank))]
+  expect follower.handle(:message("oat", from(0, :validate(by_n0.stamp))), 2ms)
+    == [:answer(1, :found(by_n0))]
+}
+
+test "a waiting read is refused if the lease expires before the validation comes" {
+  var follower = invalidated_follower()
+  _ = follower.handle(ask(1, :read), 1ms)
+  expect follower.handle(:message("oat", from(0, :validate(by_n0.stamp))), 100ms)
+    == [:answer(1, :refused)]
+}
+
+test "a new view starts a replay at once" {
+  var follower = invalidated_follower()
+  view = View { epoch: 1, members: Set.of([1, 2]) }
+  expect follower.handle(:renewal(:granted(view, 105ms)), 6ms)
+    == [:send([2], "oat", from(1, :invalidate(by_n0), 1))]
+}
+
+test "the last member finishes a write alone" {
+  var last = Node(0, View.first(1), 100ms)
+  expect last.handle(ask(1, :write("freezer")), 0ms).has(:answer(1, :written(by_n0.stamp)))
+}
+
+test "a removed node refuses its clients and falls silent" {
+  var follower = invalidated_follower()
+  _ = follower.handle(ask(1, :read), 1ms)
+  expect follower.handle(:renewal(:removed), 2ms) == [:answer(1, :refused)]
+  expect follower.handle(ask(2, :read, "rye"), 3ms) == [:answer(2, :refused)]
+  expect follower.handle(:tick, 50ms).is_empty()
+}
