@@ -48,5 +48,14 @@ pub type Answer =
   | lost(Stamp)               // The update was sent, but a concurrent write beat it.
   | refused                   // The node had no lease, and did nothing.
 
+// The version that this answer shows the record to have reached.
+pub fn Answer.reached(self) -> Stamp? {
+  match self {
+    :found(version) => version.stamp
+    :written(stamp) | :outdated(stamp) => stamp
+    :lost(_) | :refused => none
+  }
+}
+
 expect "{blank.stamp}" == "v0" and "{blank.stamp.next(:plain, 3)}" == "v2.n3"
 expect blank.stamp.next(:plain, 0) < blank.stamp.next(:plain, 1)

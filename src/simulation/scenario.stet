@@ -1,0 +1,37 @@
+// All that decides a run: the same scenario always gives the same history.
+import /src/protocol/records { Location, NodeId, Operation, Sample }
+import ./network { Conditions }
+
+pub const default_lease = 100ms
+
+pub type NodeCount = Size where it >= 1, "must be at least 1"
+
+pub type Fault =
+  | crash
+  | stall(Duration)    // The node does nothing, and then handles all that arrived meanwhile.
+  | freeze(Duration)   // A stall that stops the node's clock too, which leases can't tolerate.
+  | isolate(Duration)  // The node still serves its clients, but can reach nothing else.
+  | cut(peer: NodeId, Duration)
+
+pub type Action =
+  | ask(Sample, Operation)
+  | update_newest(Sample, Location)  // based on the newest version that a client has been told of
+  | suffer(Fault)
+
+pub data Step { at: Duration, node: NodeId, action: Action }
+
+pub data Scenario {
+  node_count: NodeCount,
+  steps: List<Step>,
+  lease: Duration = default_lease,
+  conditions: Conditions = Conditions {},
+  network_seed: Int = 0,
+}
+
+pub fn Step.ends_at(self) -> Duration {
+  :suffer(fault) = @action else return @at
+  match fault {
+    :crash => @at
+    :stall(length) | :freeze(length) | :isolate(length) | :cut(_, length) => @at + length
+  }
+}

@@ -1,0 +1,229 @@
+// Runs the nodes and the membership service through a scenario, in simulated time.
+import /src/protocol/membership { Membership }
+import /src/protocol/node { Input, Node, Output, Request, tick_interval }
+import /src/protocol/records { NodeId, Operation, Sample, Stamp, blank }
+import ./history { Entry, Event, FinalCopy, History, Survivor }
+import ./network { Endpoint, Network }
+import ./scenario { Action, Fault, Scenario }
+
+// A node, with the things about it that it can't know itself.
+type Machine {
+  node: Node,
+  status: Status = :running,
+  inbox: List<Input> = [],  // what has arrived during a stall
+  clock_lag: Duration = 0s,
+  frozen_until: Duration = 0s,
+}
+
+type Status = running | stalled(until: Duration) | crashed
+
+type Task = deliver(NodeId, Input) | renew(NodeId, asked_at: Duration) | resume(NodeId) | tick
+
+data Scheduled { at: Duration, order: Int, task: Task }
+
+fn is_sooner(a: Scheduled, b: Scheduled) -> Bool { (a.at, a.order) < (b.at, b.order) }
+
+type Simulator {
+  machines: List<Machine>,
+  membership: Membership,
+  network: Network,
+  now: Duration = 0s,
+  agenda: Heap<Scheduled> = Heap(),
+  scheduled_count: Int = 0,
+  requested_samples: List<Sample> = [],  // by request id
+  newest_told: Map<Sample, Stamp> = Map(),
+  last_answer_at: Duration = 0s,
+  entries: List<Entry> = [],
+}
+
+// Takes every step, and then runs on until the survivors have settled or stop making progress.
+pub fn run(scenario: Scenario) -> History {
+  var simulator = Simulator(scenario)
+  for step in scenario.steps.sorted_by(step => step.at) {
+    simulator.run_until(step.at)
+    simulator.act(step.node, step.action)
+  }
+
+  max_delay = scenario.conditions.max_delay
+  quiet_at = (scenario.steps.map(step => step.ends_at()).max() else 0s) + max_delay
+  simulator.run_until(quiet_at)
+
+  patience = 10s + (scenario.lease + max_delay) * 10
+  while not simulator.is_settled()
+      and simulator.now < max(quiet_at, simulator.last_answer_at) + patience {
+    simulator.run_until(simulator.now + tick_interval)
+  }
+
+  survivors = simulator.survivors()
+  History { entries: take simulator.entries, survivors }
+}
+
+fn Simulator.new(scenario: Scenario) -> Simulator {
+  membership = Membership(scenario.node_count, scenario.lease)
+  machines = List.filled_by(scenario.node_count, id => {
+    Machine { node: Node(id, membership.view, scenario.lease) }
+  })
+
+  network = Network(scenario.conditions, scenario.network_seed)
+  var simulator = Simulator { machines, membership, network }
+  simulator.schedule(tick_interval, :tick)
+  simulator
+}
+
+fn Simulator.schedule(edit self, at: Duration, take task: Task) {
+  @agenda.push(Scheduled { at, order: @scheduled_count, task }, is_sooner)
+  @scheduled_count += 1
+}
+
+fn Simulator.send(edit self, from: Endpoint, to: Endpoint, on_arrival: Task) {
+  for at in @network.send(from, to, @now) { @schedule(at, on_arrival) }
+}
+
+fn Simulator.record(edit self, node: NodeId, take event: Event) {
+  @entries.push(Entry { at: @now, node, event })
+}
+
+fn Simulator.run_until(edit self, end: Duration) {
+  while @agenda.peek() is some(next) and next.at <= end {
+    due = @agenda.pop(is_sooner) else panic("the agenda has a first task")
+    @now = due.at
+    match take due.task {
+      :deliver(id, input) => @deliver(id, input)
+      :renew(id, asked_at) => @renew(id, asked_at)
+      :resume(id) => @resume(id)
+      :tick => {
+        for id in 0..@machines.size {
+          if @machines[id].status == :running { @deliver(id, :tick) }
+        }
+
+        @schedule(@now + tick_interval, :tick)
+      }
+    }
+  }
+
+  @now = end
+}
+
+fn Simulator.act(edit self, id: NodeId, action: Action) {
+  match action {
+    :ask(sample, operation) => @ask(id, sample, operation)
+    :update_newest(sample, location) => {
+      @ask(id, sample, :update(location, @newest_told.get(sample) else blank.stamp))
+    }
+    :suffer(fault) => @inflict(id, fault)
+  }
+}
+
+fn Simulator.ask(edit self, id: NodeId, sample: Str, operation: Operation) {
+  request = Request { id: @requested_samples.size, sample, operation }
+  @requested_samples.push(sample)
+  @record(id, :asked(request))
+  @deliver(id, :request(request))
+}
+
+fn Simulator.inflict(edit self, id: NodeId, fault: Fault) {
+  if @machines[id].status == :crashed { return }
+  @record(id, :suffered(fault))
+  match fault {
+    :crash => @machines[id].status = :crashed
+    :stall(length) => @stall(id, @now + length)
+    :freeze(length) => {
+      @machines[id].stop_clock(@now, @now + length)
+      @stall(id, @now + length)
+    }
+    :isolate(length) => @network.cut(id, none, @now + length)
+    :cut(peer, length) => @network.cut(id, peer, @now + length)
+  }
+}
+
+// Freezes that overlap count once, so that the clock never runs backward.
+fn Machine.stop_clock(edit self, from: Duration, until: Duration) {
+  if until <= @frozen_until { return }
+  @clock_lag += until - max(from, @frozen_until)
+  @frozen_until = until
+}
+
+fn Simulator.stall(edit self, id: NodeId, until: Duration) {
+  if @machines[id].status is :stalled(end) and end >= until { return }
+  @machines[id].status = :stalled(until)
+  @schedule(until, :resume(id))
+}
+
+fn Simulator.resume(edit self, id: NodeId) {
+  if @machines[id].status != :stalled(@now) { return }  // It crashed, or its stall was extended.
+  @machines[id].status = :running
+  @record(id, :resumed)
+  for input in replace(edit @machines[id].inbox, []) { @deliver(id, input) }
+}
+
+fn Simulator.renew(edit self, id: NodeId, asked_at: Duration) {
+  before = @membership.view
+  renewal = @membership.renew(id, asked_at, @now)
+  if @membership.view.epoch != before.epoch {
+    for removed in before.members.difference(@membership.view.members) {
+      @record(removed, :removed(@membership.view.epoch))
+    }
+  }
+
+  @send(:membership_service, :node(id), :deliver(id, :renewal(renewal)))
+}
+
+fn Simulator.deliver(edit self, id: NodeId, take input: Input) {
+  match @machines[id].status {
+    :crashed => {}
+    :stalled(_) => @machines[id].inbox.push(input)
+    :running => {
+      if input is :message(sample, message) { @record(id, :received(sample, message)) }
+      edit machine = @machines[id]
+      outputs = machine.node.handle(input, @now - machine.clock_lag)
+      for output in take outputs { @carry_out(id, output) }
+    }
+  }
+}
+
+fn Simulator.carry_out(edit self, id: NodeId, take output: Output) {
+  match take output {
+    :began(request, stamp) => @record(id, :began(request, stamp))
+    :answer(request, answer) => {
+      if answer.reached() is some(stamp) {
+        edit newest = @newest_told.get_or_insert(@requested_samples[request], stamp)
+        if stamp > newest { newest = stamp }
+      }
+
+      @last_answer_at = @now
+      @record(id, :answered(request, answer))
+    }
+    :send(recipients, sample, message) => {
+      for to in recipients {
+        @send(:node(id), :node(to), :deliver(to, :message(sample, message)))
+      }
+
+      @record(id, :sent(recipients, sample, message))
+    }
+    :renew(asked_at) => @send(:node(id), :membership_service, :renew(id, asked_at))
+  }
+}
+
+// True if the crashed nodes have been removed and the other members have finished every write, or
+// if no member is left to do so.
+fn Simulator.is_settled(self) -> Bool {
+  members = @membership.view.members
+  members.all(id => @machines[id].status == :crashed) or members.all(id => {
+    @machines[id].status == :running and @machines[id].node.has_only_valid_copies()
+  })
+}
+
+fn Simulator.survivors(self) -> List<Survivor> {
+  var survivors = List<Survivor>()
+  for id, machine in @machines {
+    if machine.status == :crashed or not @membership.view.members.has(id) { continue }
+    var copies = Map<Sample, FinalCopy>()
+    for sample, replica in machine.node.replicas {
+      copies[sample] = FinalCopy { version: replica.held, is_valid: replica.state == :valid }
+    }
+
+    survivors.push(Survivor { node: id, copies })
+  }
+
+  survivors
+}

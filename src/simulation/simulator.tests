@@ -1,0 +1,66 @@
+import /src/protocol/records { Answer, Version }
+import ./network { Conditions }
+import ./scenario { Step }
+
+const by_n0 = Version { stamp: Stamp { counter: 2, author: 0 }, location: "freezer" }
+
+fn writes(at: Duration) -> Step { Step { at, node: 0, action: :ask("oat", :write("freezer")) } }
+
+fn reads(at: Duration, node: NodeId) -> Step { Step { at, node, action: :ask("oat", :read) } }
+
+fn suffers(at: Duration, node: NodeId, fault: Fault) -> Step {
+  Step { at, node, action: :suffer(fault) }
+}
+
+fn run_three(steps: [Step]) -> History { run(Scenario { node_count: 3, steps }) }
+
+fn answers(steps: [Step]) -> List<(Duration, Answer)> {
+  run_three(steps).entries.filter_map(entry => {
+    if entry.event is :answered(_, answer) { (entry.at, answer) } else { none }
+  })
+}
+
+test "a write takes one round trip, and a read waits for it" {
+  expect answers([writes(0ms), reads(1ms, 1)])
+    == [(2ms, :written(by_n0.stamp)), (3ms, :found(by_n0))]
+}
+
+test "a crashed member holds writes up until its lease expires" {
+  expect answers([suffers(0ms, 2, :crash), writes(1ms)]) == [(104ms, :written(by_n0.stamp))]
+}
+
+test "a write that reached one survivor is finished for all" {
+  steps = [suffers(0ms, 0, :cut(2, 5ms)), writes(0ms), suffers(0ms, 0, :crash), reads(150ms, 2)]
+  expect answers(steps) == [(150ms, :found(by_n0))]
+}
+
+test "a writer that stalls briefly stays a member, and answers when it resumes" {
+  steps = [writes(0ms), suffers(0ms, 0, :stall(10ms)), suffers(5ms, 0, :stall(15ms))]
+  expect answers(steps) == [(20ms, :written(by_n0.stamp))]
+  expect run_three(steps).survivors.size == 3
+}
+
+test "a node that was removed behind its back refuses to read" {
+  fault = each(Fault.stall(300ms), Fault.isolate(400ms))
+  expect answers([suffers(0ms, 2, fault), writes(200ms), reads(300ms, 2)]).last()
+    == (300ms, Answer.refused)
+}
+
+test "overlapping freezes stop the clock just once" {
+  freeze = suffers(0ms, 2, :freeze(200ms))
+  steps = [freeze, freeze, suffers(0ms, 2, :isolate(1s)), reads(299ms, 2), reads(300ms, 2)]
+  expect answers(steps) == [(299ms, :found(blank)), (300ms, :refused)]
+}
+
+test "an update is based on the newest version that a client was told of" {
+  update = Step { at: 5ms, node: 1, action: :update_newest("oat", "bench") }
+  expect answers([update, writes(0ms)]).last()
+    == (7ms, Answer.written(Stamp { counter: 3, author: 1 }))
+}
+
+test "a run ends even if every node crashes or every packet is lost" {
+  expect run_three(List.filled_by(3, node => suffers(0ms, node, :crash))).survivors.is_empty()
+
+  silent = Scenario { node_count: 3, steps: [writes(0ms)], conditions: Conditions { loss: 100 } }
+  expect not run(silent).survivors[0].copies["oat"].is_valid
+}
