@@ -1,6 +1,6 @@
 // What the simulator records of a run, for the checker and the report.
 import /src/protocol/node { Request, RequestId }
-import /src/protocol/records { Answer, NodeId, Sample, Stamp, Version }
+import /src/protocol/records { Answer, NodeId, Sample, Stamp, Version, blank }
 import /src/protocol/replica { Message }
 import ./scenario { Fault }
 
@@ -21,5 +21,27 @@ pub data FinalCopy { version: Version, is_valid: Bool }
 // A node that was still running, and still a member, when the run ended.
 pub data Survivor { node: NodeId, copies: Map<Sample, FinalCopy> }
 
+pub fn Survivor.copy_of(self, sample: Str) -> FinalCopy {
+  @copies.get(sample) else FinalCopy { version: blank, is_valid: true }
+}
+
 // The entries are in the order in which they happened, even where their times are equal.
 pub data History { entries: List<Entry>, survivors: List<Survivor> }
+
+// A request, and what became of it.
+pub data Call { request: Request, stamp: Stamp? = none, answer: Answer? = none }
+
+// A call's position is its request's id.
+pub fn History.calls(self) -> List<Call> {
+  var calls = List<Call>()
+  for entry in @entries {
+    match entry.event {
+      :asked(request) => calls.push(Call { request })
+      :began(id, stamp) => calls[id].stamp = stamp
+      :answered(id, answer) => calls[id].answer = answer
+      else => {}
+    }
+  }
+
+  calls
+}
