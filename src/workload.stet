@@ -1,0 +1,124 @@
+// Makes a random scenario from a seed: mostly reads, with faults aimed at nodes that are writing.
+import cli
+import random
+import ./protocol/records { NodeId }
+import ./simulation/network { Conditions, Delay, Percent }
+import ./simulation/scenario { Action, Fault, NodeCount, Scenario, Step, default_lease }
+
+type SampleCount = Size where it >= 1, "must be at least 1"
+
+pub data Workload {
+  nodes: NodeCount = 5,  // how many replicas there are at first
+  requests: Size = 1000,  // how many requests the clients make
+  samples: SampleCount = 4,  // how many records they use
+  writes: Percent = 10,  // the percentage that are writes, half of them conditional
+  max_gap: Delay = 4ms,  // the longest time between two requests
+  stalls: Size = 3,  // how many writers stall
+  crashes: Size = 1,  // how many writers crash
+  partitions: Size = 1,  // how many writers are cut off from the network
+  freezes: Size = 0,  // how many writers stall with their clocks stopped, which is unsafe
+  lease: Delay = default_lease,  // how long a permission to read lasts
+  max_delay: Delay = 5ms,  // the longest time that a packet takes
+  loss: Percent = 2,  // the percentage of packets that are lost
+  duplicates: Percent = 2,  // the percentage of packets that arrive twice
+}
+  where crashes < nodes, "--crashes must leave at least one node",
+    stalls + crashes + partitions + freezes <= requests, "there are more faults than requests"
+
+pub Workload is cli.Cli
+
+type FaultKind = stall | crash | partition | freeze
+
+// A node that a fault has probably put out of the cluster. Clients keep trying it for a while,
+// since that's when it could give a stale answer.
+data Casualty { node: NodeId, tried_until: Duration }
+
+type Generator {
+  workload: Workload,
+  rng: random.Rng,
+  healthy: List<NodeId>,
+  spare_nodes: Size,  // how many more can be lost, besides those that are to crash
+  casualties: List<Casualty> = [],
+  now: Duration = 0s,
+  steps: List<Step> = [],
+}
+
+pub fn Workload.scenario(self, seed: Int) -> Scenario {
+  var generator = Generator {
+    workload: self,
+    rng: random.stream(seed, 1),
+    healthy: List.filled_by(@nodes, id => id),
+    spare_nodes: @nodes - 1 - @crashes,
+  }
+
+  var faults = List<FaultKind?>()  // one for each request
+  faults.grow_by(@stalls, :stall)
+  faults.grow_by(@crashes, :crash)
+  faults.grow_by(@partitions, :partition)
+  faults.grow_by(@freezes, :freeze)
+  faults.grow_to(@requests, none)
+  generator.rng.shuffle(edit faults)
+
+  for fault in faults {
+    generator.now += generator.time_up_to(@max_gap)
+    if fault is some(kind) { generator.add_faulty_write(kind) } else { generator.add_request() }
+  }
+
+  Scenario {
+    node_count: @nodes,
+    steps: take generator.steps,
+    lease: @lease,
+    conditions: Conditions { max_delay: @max_delay, loss: @loss, duplicates: @duplicates },
+    network_seed: seed,
+  }
+}
+
+fn Generator.time_up_to(edit self, limit: Duration) -> Duration {
+  @rng.between(0, limit.micros()) * 1us
+}
+
+fn Generator.any_sample(edit self) -> Text { "sample-{@rng.below(@workload.samples)}" }
+
+fn Generator.any_write(edit self) -> Action {
+  sample = @any_sample()
+  location = "rack-{@steps.size}"  // No two writes use the same one.
+  if @rng.chance(0.5) { :ask(sample, :write(location)) } else { :update_newest(sample, location) }
+}
+
+fn Generator.add_request(edit self) {
+  @casualties.retain(casualty => @now < casualty.tried_until)
+  nodes = @healthy + @casualties.map(casualty => casualty.node)
+  node = nodes[@rng.below(nodes.size)]
+  action = if @rng.below(100) < @workload.writes {
+    @any_write()
+  } else {
+    :ask(@any_sample(), :read)
+  }
+
+  @steps.push(Step { at: @now, node, action })
+}
+
+// Adds a write, and a fault that strikes its author at about the time that its invalidations land.
+fn Generator.add_faulty_write(edit self, kind: FaultKind) {
+  node = @healthy[@rng.below(@healthy.size)]
+  write = @any_write()
+  @steps.push(Step { at: @now, node, action: write })
+
+  lease = @workload.lease
+  is_long = kind != :crash and @spare_nodes > 0 and @rng.chance(0.5)
+  length = if is_long { lease + @time_up_to(lease * 2) } else { @time_up_to(lease / 2) }
+  fault: Fault = match kind {
+    :stall => :stall(length)
+    :crash => :crash
+    :partition => :isolate(length)
+    :freeze => :freeze(length)
+  }
+
+  step = Step { at: @now + @time_up_to(@workload.max_delay), node, action: :suffer(fault) }
+  @steps.push(step)
+  if is_long { @spare_nodes -= 1 }
+  if is_long or kind == :crash {
+    @healthy.retain(id => id != node)
+    @casualties.push(Casualty { node, tried_until: step.ends_at() + lease / 2 })
+  }
+}
