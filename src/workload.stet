@@ -5,7 +5,7 @@ import ./protocol/records { NodeId }
 import ./simulation/network { Conditions, Delay, Percent }
 import ./simulation/scenario { Action, Fault, NodeCount, Scenario, Step, default_lease }
 
-type SampleCount = Size where it >= 1, "must be at least 1"
+type SampleCount = Int where it >= 1
 
 pub data Workload {
   nodes: NodeCount = 5,  // how many replicas there are at first

@@ -4,7 +4,7 @@ import ./network { Conditions }
 
 pub const default_lease = 100ms
 
-pub type NodeCount = Size where it >= 1, "must be at least 1"
+pub type NodeCount = Int where 1 <= it <= 1 << 48  // as many as a list can hold
 
 pub type Fault =
   | crash

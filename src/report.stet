@@ -1,0 +1,153 @@
+// Puts a run into words.
+import ./checker { Rule, Violation }
+import ./protocol/node { Request }
+import ./protocol/records { Answer, NodeId, Version }
+import ./protocol/replica { Message }
+import ./replays { Replay }
+import ./simulation/history { Call, Event, History }
+import ./simulation/scenario { Fault }
+
+// How much of the history to show. Each level includes those before it.
+pub type Detail = faults | requests | messages
+
+pub fn full(history: History, violations: [Violation], detail: Detail) -> Text {
+  calls = history.calls()
+  [
+    section("History", timeline(history, calls, detail)),
+    section("Replayed writes", replays.find(history.entries).map(describe_replay)),
+    section("Totals", totals(history, calls)),
+    section("Checks", Rule.all.flat_map(rule => verdict(rule, violations))),
+  ].join("\n\n")
+}
+
+pub fn one_line(history: History, violations: [Violation]) -> Text {
+  survivors = history.survivors.size.with_noun("survivor", "survivors")
+  replayed = replays.find(history.entries).size.with_noun("replayed write", "replayed writes")
+  outcome = if violations.first() is some(first) { "FAILED: {first.detail}" } else { "ok" }
+  "{survivors}, {replayed}, {outcome}"
+}
+
+fn section(title: Str, lines: [Text]) -> Text {
+  if lines.is_empty() { "{title}\n  none" } else { "{title}\n  {lines.join("\n  ")}" }
+}
+
+table detail_of(event: Event) -> Detail {
+  :suffered(_) or :resumed or :removed(_)      => :faults
+  :asked(_) or :began(_, _) or :answered(_, _) => :requests
+  :sent(_, _, _) or :received(_, _)            => :messages
+}
+
+fn timeline(history: History, calls: [Call], detail: Detail) -> List<Text> {
+  history.entries.filter_map(entry => {
+    if Int(detail_of(entry.event)) > Int(detail) { return none }
+    "{milliseconds(entry.at).pad_start(9)}  n{entry.node} {describe_event(entry.event, calls)}"
+  })
+}
+
+fn describe_event(event: Event, calls: [Call]) -> Text {
+  match event {
+    :asked(request) => "is asked #{request.id}: {describe_request(request)}"
+    :began(id, stamp) => "begins #{id} as {stamp}"
+    :answered(id, answer) => "answers #{id}: {describe_answer(calls[id].request.sample, answer)}"
+    :sent(to, sample, message) => "sends {describe_message(sample, message)} to {node_names(to)}"
+    :received(sample, message) => "gets {describe_message(sample, message)} from n{message.sender}"
+    :suffered(fault) => describe_fault(fault)
+    :resumed => "resumes"
+    :removed(epoch) => "is removed, as its lease has expired; epoch {epoch} begins"
+  }
+}
+
+fn describe_request(request: Request) -> Text {
+  match request.operation {
+    :read => "read {request.sample}"
+    :write(location) => "write {request.sample} {location}"
+    :update(location, expected) => "update {request.sample} {location} if {expected}"
+  }
+}
+
+fn describe_answer(sample: Str, answer: Answer) -> Text {
+  match answer {
+    :found(version) => "found {describe_version(sample, version)}"
+    :written(stamp) => "wrote {sample} {stamp}"
+    :outdated(current) => "outdated, since {sample} is at {current}"
+    :lost(stamp) => "{sample} {stamp} lost to a concurrent write"
+    :refused => "refused, for want of a lease"
+  }
+}
+
+fn describe_version(sample: Str, version: Version) -> Text {
+  "{sample} {version.stamp} ({version.location else "no location"})"
+}
+
+fn describe_message(sample: Str, message: Message) -> Text {
+  body = match message.body {
+    :invalidate(version) => "INV {describe_version(sample, version)}"
+    :acknowledge(stamp) => "ACK {sample} {stamp}"
+    :validate(stamp) => "VAL {sample} {stamp}"
+  }
+
+  "{body} in epoch {message.epoch}"
+}
+
+fn describe_fault(fault: Fault) -> Text {
+  match fault {
+    :crash => "crashes"
+    :stall(length) => "stalls for {length}"
+    :freeze(length) => "freezes for {length}, with its clock stopped"
+    :isolate(length) => "is isolated for {length}"
+    :cut(peer, length) => "is cut off from n{peer} for {length}"
+  }
+}
+
+fn describe_replay(replay: Replay) -> Text {
+  ending = match replay.finish {
+    some(finish) if finish.node == replay.version.stamp.author => {
+      "finished by its author at {milliseconds(finish.at)}"
+    }
+    some(finish) => "finished by n{finish.node} at {milliseconds(finish.at)}"
+    none => "never readable"
+  }
+
+  write = describe_version(replay.sample, replay.version)
+  "{write}: replayed by {node_names(replay.replayers.sorted())}; {ending}"
+}
+
+fn milliseconds(time: Duration) -> Text { "{(time.float_seconds() * 1000.0).to_fixed(1)}ms" }
+
+fn node_names(nodes: [NodeId]) -> Text {
+  if nodes.is_empty() { "nobody" } else { nodes.map(node => "n{node}").join(", ") }
+}
+
+table kind_of(request: Request) -> Str {
+  Request { operation: :read, .. }         => "reads"
+  Request { operation: :write(_), .. }     => "writes"
+  Request { operation: :update(_, _), .. } => "updates"
+}
+
+table outcome_of(answer: Answer?) -> Str {
+  some(:found(_)) or some(:written(_)) => "done"
+  some(:lost(_))                       => "lost"
+  some(:outdated(_))                   => "outdated"
+  some(:refused)                       => "refused"
+  none                                 => "unanswered"
+}
+
+fn totals(history: History, calls: [Call]) -> List<Text> {
+  var counts = Map<Text, Map<Text, Int>>()
+  for call in calls {
+    counts.get_or_insert(kind_of(call.request), Map()).increment(outcome_of(call.answer))
+  }
+
+  lines = counts.map((kind, outcomes) => {
+    parts = outcomes.keys().sorted().map(outcome => "{outcomes[outcome]} {outcome}")
+    "{kind}: {parts.join(", ")}"
+  })
+
+  lines.sorted() + ["survivors: {node_names(history.survivors.map(survivor => survivor.node))}"]
+}
+
+fn verdict(rule: Rule, violations: [Violation]) -> List<Text> {
+  found = violations.filter(violation => violation.rule == rule)
+  if found.is_empty() { return ["ok      {rule.title}"] }
+  ["FAILED  {rule.title}"] + found.map(violation => "          {violation.detail}")
+}
