@@ -7,8 +7,10 @@ import ./replica { Message, Replica }
 // How often a node expects a tick. It asks to renew its lease at each one.
 pub const tick_interval = 10ms
 
-// How long a version may stay unreadable before the node sends or replays its invalidation.
-const replay_timeout = 30ms
+// A coordinator repeats its invalidation well before a follower replays it, so that one lost packet
+// doesn't set off a replay on every node.
+const resend_timeout = 20ms
+const replay_timeout = 60ms
 
 pub type RequestId = Size
 pub data Request { id: RequestId, sample: Sample, operation: Operation }
@@ -159,7 +161,8 @@ fn Node.update_timeout(edit self, sample: Str, now: Duration) {
   if replica.state == :valid {
     _ = @timeouts.swap_remove(sample)
   } else if @timeouts.get(sample)?.stamp != replica.held.stamp {
-    @timeouts[sample] = Timeout { stamp: replica.held.stamp, due: now + replay_timeout }
+    wait = if replica.state == :coordinating { resend_timeout } else { replay_timeout }
+    @timeouts[sample] = Timeout { stamp: replica.held.stamp, due: now + wait }
   }
 }
 

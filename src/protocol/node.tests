@@ -36,8 +36,8 @@ test "a writer invalidates, repeats that to silent members, and then validates" 
   expect writer.handle(ask(1, :write("freezer")), 0ms)
     == [:began(1, by_n0.stamp), :send([1, 2], "oat", invalidation)]
   expect writer.handle(:message("oat", from(1, :acknowledge(by_n0.stamp))), 2ms).is_empty()
-  expect writer.handle(:tick, 20ms) == [:renew(20ms)]
-  expect writer.handle(:tick, 30ms) == [:renew(30ms), :send([2], "oat", invalidation)]
+  expect writer.handle(:tick, 10ms) == [:renew(10ms)]
+  expect writer.handle(:tick, 20ms) == [:renew(20ms), :send([2], "oat", invalidation)]
   expect writer.handle(:message("oat", from(2, :acknowledge(by_n0.stamp))), 32ms)
     == [:send([1, 2], "oat", from(0, :validate(by_n0.stamp))), :answer(1, :written(by_n0.stamp))]
   expect writer.has_only_valid_copies()
@@ -56,6 +56,13 @@ test "a waiting read is refused if the lease expires before the validation comes
   _ = follower.handle(ask(1, :read), 1ms)
   expect follower.handle(:message("oat", from(0, :validate(by_n0.stamp))), 100ms)
     == [:answer(1, :refused)]
+}
+
+test "a follower replays a write that stays unreadable" {
+  var follower = invalidated_follower()
+  expect follower.handle(:tick, 50ms) == [:renew(50ms)]
+  expect follower.handle(:tick, 60ms)
+    == [:renew(60ms), :send([0, 2], "oat", from(1, :invalidate(by_n0)))]
 }
 
 test "a new view starts a replay at once" {
