@@ -1,7 +1,9 @@
 // The command line. It exits with 1 if a history breaks a rule, and with 2 if it can't start.
 import cli
+import io
 import ./checker
 import ./report { Detail }
+import ./script
 import ./simulation/scenario { Scenario }
 import ./simulation/simulator
 import ./workload { Workload }
@@ -13,9 +15,9 @@ data Options {
 }
 
 type Command =
-  | random(seed: Int?, Workload)  // run one random scenario
-  // run one for each seed
-  | sweep(first_seed: Int, last_seed: Int, Workload)
+  | run(script: cli.File)                   // run a scenario from a file
+  | random(seed: Int?, Workload)            // run a random scenario
+  | sweep(first: Int, last: Int, Workload)  // run one for each seed in a range
 
 Options is cli.Cli { show as "--show", command as "COMMAND" }
 
@@ -24,6 +26,15 @@ fn run_once(scenario: Scenario, detail: Detail) -> u8 {
   violations = checker.check(history)
   Console.print(report.full(history, violations, detail))
   if violations.is_empty() { 0 } else { 1 }
+}
+
+fn run_script(path: Path, detail: Detail) -> u8 {
+  text = io.read_text(path) catch e { return io.report(2, "hermes: {e}") }
+  scenario = script.parse(text) catch bad {
+    return io.report(2, "hermes: line {bad.number}: {bad.problem.message}")
+  }
+
+  run_once(scenario, detail)
 }
 
 fn sweep(workload: Workload, first_seed: Int, last_seed: Int) -> u8 {
@@ -42,6 +53,7 @@ fn sweep(workload: Workload, first_seed: Int, last_seed: Int) -> u8 {
 fn main() -> u8 {
   options = cli.read<Options>("hermes") catch e { return cli.report(e) }
   match options.command {
+    :run(file) => run_script(file.path(), options.show else :requests)
     :random(seed, workload) => run_once(workload.scenario(seed else 1), options.show else :faults)
     :sweep(_, _, _) if options.show is not none => {
       cli.report(cli.invalid("hermes", "a sweep prints no history, so it takes no --show"))

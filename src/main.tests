@@ -1,6 +1,47 @@
-import server/scenarios { CommandResult, run_command }
+import server/scenarios { CommandResult, run_command, write_file }
 
-fn with_tool(scene: fn()) { scenarios.run(main, autostart: false, scene) }
+const examples = embed "../examples/"
+const crashed_writer_report: [u8] = embed "../test/crashed-writer.out"
+
+fn with_tool(scene: fn()) {
+  scenarios.run(main, autostart: false, () => {
+    for (name, contents) in examples { write_file(name, contents) }
+    scene()
+  })
+}
+
+test "the survivors finish a crashed author's write" with scenarios {
+  with_tool(() => {
+    expect run_command("run crashed-writer.txt")
+      == CommandResult { stdout: crashed_writer_report.utf8_lossy() }
+  })
+}
+
+test "each other example shows what its comment says" with scenarios {
+  (name, exit_code, line) = each(
+    ("competing-updates", 0, "#1: maize-4 v3.n1 lost to a concurrent write"),
+    ("competing-updates", 0, "#3: outdated, since maize-4 is at v3.n2"),
+    ("competing-updates", 0, "updates: 1 done, 1 lost, 1 outdated"),
+    ("stalled-writer", 0, "n0 answers #2: refused"),
+    ("stopped-clock", 1, "n0 answered rice-9 v2.n0, though v4.n1 had completed"),
+  )
+
+  with_tool(() => {
+    result = run_command("run {name}.txt")
+    expect result.exit_code == exit_code and result.stdout.contains(line)
+  })
+}
+
+test "a script that's missing or wrong exits with 2" with scenarios {
+  with_tool(() => {
+    expect run_command("run x")
+      == CommandResult { exit_code: 2, stderr: "hermes: \"x\": no such file or folder\n" }
+
+    write_file("x", "nodes 2\n0s n1 cut n1 1s")
+    stderr = "hermes: line 2: a node can't be cut off from itself\n"
+    expect run_command("run x") == CommandResult { exit_code: 2, stderr }
+  })
+}
 
 const calm = "--stalls 0 --crashes 0 --partitions 0"
 

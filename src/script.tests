@@ -1,0 +1,43 @@
+fn action(text: Str) -> Action { parse("nodes 3\n0s n0 {text}").steps[0].action }
+
+test action {
+  "read oat"                       => :ask("oat", :read)
+  "write oat shelf#2  # a comment" => :ask("oat", :write("shelf#2"))
+  "update oat bench"               => :update_newest("oat", "bench")
+  "update oat bench if v0"         => :ask("oat", :update("bench", blank.stamp))
+  "crash"                          => :suffer(:crash)
+  "stall 5ms"                      => :suffer(:stall(5ms))
+  "freeze 1.5s"                    => :suffer(:freeze(1500ms))
+  "isolate 0s"                     => :suffer(:isolate(0s))
+  "cut n2 5ms"                     => :suffer(:cut(2, 5ms))
+}
+
+expect parse("# A title\n\nnodes 2\n  15ms\tn1 crash\n")
+  == Scenario { node_count: 2, steps: [Step { at: 15ms, node: 1, action: :suffer(:crash) }] }
+
+test "a version reads back as it's printed" (counter: Size, author: NodeId) {
+  stamp = Stamp { counter, author }
+  expect parse_stamp("{stamp}") == stamp
+}
+
+test "a script starts with its number of nodes" {
+  expect parse(
+    each("", "nodes 0", "nodes", "nodes 99999999999999999999", "0s n0 crash")
+  ) fails BadLine { number: 1, problem: :no_node_count }
+}
+
+test "a mistake is reported with its line" {
+  (line, problem) = each(
+    ("0s n0", Problem.bad_step),
+    ("soon n0 crash", Problem.bad_time),
+    ("0s n0 stall -1ms", Problem.bad_time),
+    ("0s n3 crash", Problem.bad_node),
+    ("0s n0 cut n3 1s", Problem.bad_node),
+    ("0s n0 cut n0 1s", Problem.bad_peer),
+    ("0s n0 update oat bench if v2", Problem.bad_version),
+    ("0s n0 read \u{1b}[2J", Problem.bad_name),
+    ("0s n0 write oat", Problem.bad_action),
+  )
+
+  expect parse("nodes 3\n\n{line}") fails bad and bad == BadLine { number: 3, problem }
+}
