@@ -14,7 +14,7 @@ pub type State =
   | invalid       // Another node is expected to validate the version.
   | coordinating  // This node is collecting acknowledgments, as the author or in a replay.
 
-// A write that this node began, and whose client is still waiting.
+// A write that this node began, and whose fate it doesn't know yet.
 pub data OwnWrite { stamp: Stamp, kind: WriteKind }
 
 pub type Service =
@@ -29,6 +29,7 @@ pub type Replica {
   pub readonly state: State = :valid,
   pub readonly acknowledged_by: Set<NodeId> = Set(),  // only meaningful while coordinating
   pub readonly own_write: OwnWrite? = none,
+  pub readonly answer: Answer? = none,  // what became of it, until that's taken
 }
 
 pub fn Replica.new(id: NodeId, view: View) -> Replica { Replica { id, view } }
@@ -36,11 +37,11 @@ pub fn Replica.new(id: NodeId, view: View) -> Replica { Replica { id, view } }
 pub fn Replica.serve(edit self, operation: Operation) -> Service {
   // An invalidated copy answers nothing, and a valid one answers a read at once, from what it
   // holds.
-  claim (result is :not_ready) == (old @state != :valid or old @own_write is not none)
+  claim (result is :not_ready) == (old @state != :valid or old @answer is not none)
   claim if operation is :read and result is not :not_ready { result == :answered(:found(@held)) }
   claim if result is not :began(_) { identical(self, old self) }
 
-  if @state != :valid or @own_write is not none { return :not_ready }
+  if @state != :valid or @answer is not none { return :not_ready }
   match operation {
     :read => :answered(:found(@held))
     :write(location) => :began(@begin(:plain, location))
@@ -59,7 +60,7 @@ pub fn Replica.receive(edit self, message: Message) -> Message? {
       @validate_if_acknowledged()
     }
     :validate(stamp) => {
-      if stamp == @held.stamp { @state = :valid }
+      if stamp == @held.stamp { @make_valid() }
       none
     }
   }
@@ -68,7 +69,7 @@ pub fn Replica.receive(edit self, message: Message) -> Message? {
 // Marks the copy readable if every member holds its version, and returns the message that says so.
 pub fn Replica.validate_if_acknowledged(edit self) -> Message? {
   if @state != :coordinating or @view.members.any(member => @awaits(member)) { return none }
-  @state = :valid
+  @make_valid()
   @message(:validate(@held.stamp))
 }
 
@@ -91,16 +92,8 @@ pub fn Replica.install(edit self, view: View) {
   @acknowledged_by.clear()
 }
 
-// Returns the answer to this node's own write, once that or a newer version is readable. A plain
-// write that was overtaken counts as having been overwritten at once.
-pub fn Replica.take_answer(edit self) -> Answer? {
-  claim (result is not none) == (@state == :valid and old @own_write is not none)
-
-  if @state != :valid { return none }
-  own = try @own_write.take()
-  if own.kind == :conditional and own.stamp != @held.stamp { return :lost(own.stamp) }
-  :written(own.stamp)
-}
+// Returns the answer to this node's own write, once that or a newer version has been readable.
+pub fn Replica.take_answer(edit self) -> Answer? { @answer.take() }
 
 fn Replica.begin(edit self, kind: WriteKind, location: Location) -> Message {
   stamp = @held.stamp.next(kind, @id)
@@ -119,6 +112,15 @@ fn Replica.receive_invalidation(edit self, version: Version) -> Message? {
 
   if version.stamp > @held.stamp { @adopt(version, :invalid) }
   @message(:acknowledge(version.stamp))
+}
+
+// This also decides the node's own write. A plain one that was overtaken counts as having been
+// overwritten at once.
+fn Replica.make_valid(edit self) {
+  @state = :valid
+  own = @own_write.take() else return
+  is_lost = own.kind == :conditional and own.stamp != @held.stamp
+  @answer = if is_lost { :lost(own.stamp) } else { :written(own.stamp) }
 }
 
 fn Replica.adopt(edit self, take version: Version, state: State) {

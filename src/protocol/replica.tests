@@ -112,6 +112,15 @@ test "an overtaken update isn't reported lost while a survivor could still finis
   expect replicas[2].serve(:read) == found(1, 0, "freezer")
 }
 
+test "an update that succeeded is reported so, however late its answer is taken" {
+  var replicas = three_replicas()
+  _ = replicas[0].start(:update("freezer", blank.stamp))
+  finish(edit replicas, 0, [1, 2])
+  _ = replicas[1].start(:write("bench"))
+  finish(edit replicas, 1, [0, 2])
+  expect replicas[0].take_answer() == :written(stamp(1, 0))
+}
+
 test "a replay can finish a member's plain write, but not its conditional update" {
   var replicas = three_replicas()
   operation = each(Operation.write("freezer"), Operation.update("freezer", blank.stamp))
