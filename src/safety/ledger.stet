@@ -55,13 +55,7 @@ pub type Ledger {
   claim every valid in @validations {
     if @withheld.has(valid.stamp) { not @is_member(valid.stamp.author, valid.epoch) }
   }
-  // An update has lost only if something newer was validated while its author was a member.
-  claim every stamp in @lost { @withheld.has(stamp) }
-  claim every stamp in @lost {
-    any valid in @validations {
-      valid.stamp > stamp and @is_member(stamp.author, valid.epoch)
-    }
-  }
+  claim every stamp in @lost { @withheld.has(stamp) and @was_overtaken(stamp) }
 
 pub spec fn Ledger.is_member(self, node: NodeId, epoch: Size) -> Bool {
   node < @last_epochs.size and epoch <= @last_epochs[node]
@@ -79,6 +73,13 @@ pub spec fn Ledger.was_validated(self, stamp: Stamp) -> Bool {
 
 pub spec fn Ledger.was_authored(self, stamp: Stamp) -> Bool {
   any held in @holdings { held.node == stamp.author and held.stamp == stamp }
+}
+
+// True if something newer was validated while the stamp's author was a member.
+pub spec fn Ledger.was_overtaken(self, stamp: Stamp) -> Bool {
+  any valid in @validations {
+    valid.stamp > stamp and @is_member(stamp.author, valid.epoch)
+  }
 }
 
 // True if this holder of the write is a member in the epoch, and in it held nothing between the
@@ -161,9 +162,8 @@ pub fn Ledger.validate(edit self, now: Holding) {
   if now.node == now.stamp.author { @withheld.swap_remove(now.stamp) }
 }
 
-pub fn Ledger.lose(edit self, stamp: Stamp, winner: Holding) {
-  proved require @withheld.has(stamp), @validations.has(winner)
-  proved require winner.stamp > stamp, @is_member(stamp.author, winner.epoch)
+pub fn Ledger.lose(edit self, stamp: Stamp) {
+  proved require @withheld.has(stamp), @was_overtaken(stamp)
 
   @lost.add(stamp)
 }
