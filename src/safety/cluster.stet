@@ -1,24 +1,43 @@
 // The real replicas of one record, under an adversary. It may deliver any message that was ever
 // sent to any replica, any number of times or never, and start replays and new views when it likes.
 // A crash or a stall is a replica that it leaves alone. The program doesn't run this: it's here so
-// that its claims are proved for every such run, with any number of replicas.
+// that promises.stet is proved for every such run, with any number of replicas.
+part promises
+
 import /src/protocol/membership { View }
-import /src/protocol/records { Answer, NodeId, Operation, Stamp, Version }
+import /src/protocol/records { Answer, NodeId, Operation, Stamp, Version, blank }
 import /src/protocol/replica { Message, OwnWrite, Replica, Service }
 import ./ledger { Holding, Ledger, Proposal, lost_is_never_validated, nothing_is_skipped }
+
+// What a client asked to write, with the stamp that it got. A plain write expects no version.
+data Write { version: Version, expected: Stamp? }
 
 pub type Cluster {
   replicas: List<Replica>,
   ledger: Ledger,
   sent: Set<Message> = Set(),
+  writes: List<Write> = [],
   answers: Set<Answer> = Set(),  // all that any replica has decided to tell a client
 }
   // The ledger accounts for each replica's state, each message and each answer.
+  claim @replicas.size == @ledger.last_epochs.size
   claim every id, replica in @replicas { replica.id == id and is_recorded(@ledger, replica) }
   claim every message in @sent { is_justified(@ledger, message) }
   claim every answer in @answers { is_backed(@ledger, answer) }
   claim every replica in @replicas {
     if replica.answer is some(answer) { @answers.has(answer) }
+  }
+  // Each write has a stamp of its own, and every version anywhere comes from one.
+  claim every write in @writes { is_proposed(@ledger, write) }
+  claim every i, first in @writes {
+    every j, second in @writes { i == j or first.version.stamp != second.version.stamp }
+  }
+  claim every replica in @replicas { is_real(@writes, replica.held) }
+  claim every message in @sent {
+    if message.body is :invalidate(version) { is_real(@writes, version) }
+  }
+  claim every answer in @answers {
+    if answer is :found(version) { is_real(@writes, version) }
   }
 
 fn holding(replica: Replica) -> Holding {
@@ -77,6 +96,16 @@ spec fn was_overwritten(ledger: Ledger, stamp: Stamp) -> Bool {
     and any valid in ledger.validations { valid.stamp > stamp }
 }
 
+spec fn is_proposed(ledger: Ledger, write: Write) -> Bool {
+  stamp = write.version.stamp
+  base = write.expected else return ledger.was_authored(stamp)
+  base < stamp and ledger.proposals.has(Proposal { stamp, base, kind: :conditional })
+}
+
+spec fn is_real(writes: [Write], version: Version) -> Bool {
+  version == blank or any write in writes { write.version == version }
+}
+
 // `last_epochs` has the last epoch in which each node is a member.
 pub fn Cluster.new(last_epochs: [Size]) -> Cluster {
   require last_epochs.size > 0
@@ -96,7 +125,14 @@ pub fn Cluster.serve(edit self, id: NodeId, operation: Operation) -> Service {
     :answered(answer) => @answers.add(answer)
     :began(invalidation) => {
       stamp = @replicas[id].held.stamp
-      @ledger.propose(before, stamp, if operation is :update(_, _) { :conditional } else { :plain })
+      write = match operation {
+        :write(location) => Write { version: Version { stamp, location }, expected: none }
+        :update(location, expected) => Write { version: Version { stamp, location }, expected }
+        :read => panic("a read begins no write")
+      }
+
+      @writes.push(write)
+      @ledger.propose(before, stamp, if write.expected is none { :plain } else { :conditional })
       @sent.add(invalidation)
     }
   }
@@ -119,6 +155,11 @@ pub fn Cluster.deliver(edit self, id: NodeId, message: Message) {
     }
 
     @sent.add(reply)
+  }
+
+  // An acknowledgment only counts toward the version and the epoch that it was given for.
+  prove every node in @replicas[id].acknowledged_by {
+    @ledger.acknowledgments.has(Holding { ..holding(@replicas[id]), node })
   }
 
   if was_writing { record_answer(@replicas[id], edit @ledger, edit @answers) }

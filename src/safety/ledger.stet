@@ -37,6 +37,9 @@ pub type Ledger {
   // Each version was held by its author, so no stamp is used twice.
   claim every held in @holdings { @was_authored(held.stamp) }
   claim every write in @proposals { @was_authored(write.stamp) }
+  claim every first in @proposals {
+    every second in @proposals { first == second or first.stamp != second.stamp }
+  }
   // In each epoch that a write lives to see, some member blocks its older rivals.
   claim every write in @proposals {
     every held in @holdings {
