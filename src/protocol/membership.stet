@@ -43,6 +43,9 @@ pub fn Membership.renew(edit self, node: NodeId, asked_at: Duration, now: Durati
     }
   }
 
+  // One epoch never has two sets of members.
+  claim @view.epoch > old @view.epoch or identical(@view, old @view)
+
   // No lease is cut short, and the service waits at least as long as the node was promised.
   claim every other, expiry in old @expiries { @expiries[other] >= expiry }
   claim if result is :granted(_, until) and asked_at <= now { until <= @expiries[node] }

@@ -44,6 +44,13 @@ pub fn Node.has_only_valid_copies(self) -> Bool { @timeouts.is_empty() }
 
 // `now` is the time by this node's own clock.
 pub fn Node.handle(edit self, take input: Input, now: Duration) -> List<Output> {
+  // Without a lease, a node neither answers from its copies nor begins a write.
+  claim if now >= @lease_until or @is_removed { serves_nobody(result) }
+
+  // Only a grant extends the lease, and no further than it says.
+  claim @lease_until == old @lease_until
+    or (input is :renewal(:granted(_, until)) and @lease_until == until)
+
   var outputs = List<Output>()
   if @is_removed {
     if input is :request(request) { outputs.push(:answer(request.id, :refused)) }
@@ -84,6 +91,12 @@ pub fn Node.handle(edit self, take input: Input, now: Duration) -> List<Output> 
 
   if not @has_lease(now) { @refuse_waiting(edit outputs) }
   outputs
+}
+
+spec fn serves_nobody(outputs: [Output]) -> Bool {
+  every output in outputs {
+    output is not :began(_, _) | :answer(_, :found(_)) | :answer(_, :outdated(_))
+  }
 }
 
 fn Node.has_lease(self, now: Duration) -> Bool { now < @lease_until and not @is_removed }

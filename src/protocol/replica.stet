@@ -31,6 +31,7 @@ pub type Replica {
   pub readonly own_write: OwnWrite? = none,
   pub readonly answer: Answer? = none,  // what became of it, until that's taken
 }
+  claim @answer is none | some(:written(_)) | some(:lost(_))
 
 pub fn Replica.new(id: NodeId, view: View) -> Replica { Replica { id, view } }
 
