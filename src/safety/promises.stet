@@ -17,7 +17,6 @@ pub proof fn valid_copies_are_fresh(cluster: Cluster, id: NodeId, earlier: Answe
     valid.stamp <= cluster.replicas[id].held.stamp
   } by {
     prove cluster.replicas[valid.node].view.members.has(id)
-    prove cluster.ledger.holdings.has(Holding { ..valid, node: id })
   }
 }
 
