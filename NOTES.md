@@ -22,3 +22,18 @@
 5. A read only returns what somebody wrote, and never an update whose client was told that it lost.
 6. A node is removed only after its permission to read (its lease) has expired.
 7. If a write's author crashes, the survivors finish or replace the write, and end up agreeing.
+
+## Other rules
+- A node serves each record's requests in order, and they wait while its copy is invalid.
+- A node without a lease refuses its requests, including those that were waiting. A write that has
+  already begun is never refused: it may take effect even if its client never gets an answer.
+- Nodes ask to renew their leases every 10ms. A coordinator repeats an invalidation after 20ms, and
+  a follower replays one after 60ms, or as soon as the membership changes.
+- The last member is never removed, and no majority is needed: one survivor carries on alone.
+- A script's lines may be in any order. Those with equal times run in the order written, after any
+  packets that arrive at that time.
+- A run ends when the survivors have settled. If they haven't, and no client has had an answer for
+  10s plus ten times the lease and the longest delay, it gives up. An unreadable copy then fails
+  rule 7's check.
+- A run takes time in proportion to the time that it simulates, and keeps its whole history in
+  memory, which is about 750 bytes for each request with the default options.
