@@ -30,6 +30,8 @@
 - Nodes ask to renew their leases every 10ms. A coordinator repeats an invalidation after 20ms, and
   a follower replays one after 60ms, or as soon as the membership changes.
 - The last member is never removed, and no majority is needed: one survivor carries on alone.
+- Rule 6's check goes by the removed node's own clock, and counts a lease that's still on its way. So
+  a node that's removed because of a `freeze` fails it, even if no client asks that node anything.
 - A script's lines may be in any order. Those with equal times run in the order written, after any
   packets that arrive at that time.
 - A run ends when the survivors have settled. If they haven't, and no client has had an answer for

@@ -9,7 +9,7 @@ pub table Rule   | title: Str {
   one_winner     | "at most one conditional update of each version succeeded"
   nothing_unseen | "no conditional update overwrote a write that it hadn't seen"
   real_values    | "every read returned a real write, and never a lost update"
-  leases         | "no node served a client after it was removed"
+  leases         | "no node was removed during its lease, or served a client afterwards"
   agreement      | "the survivors finished every write, and agree"
 }
 
@@ -25,7 +25,7 @@ pub fn check(history: History) -> List<Violation> {
       :one_winner => extra_winners(writes)
       :nothing_unseen => unseen_overwrites(writes)
       :real_values => phantom_reads(history.entries, calls)
-      :leases => service_after_removal(history.entries, calls)
+      :leases => early_removals(history.entries) + service_after_removal(history.entries, calls)
       :agreement => unfinished_copies(history, writes)
     }
 
@@ -164,10 +164,18 @@ fn phantom_reads(entries: [Entry], calls: [Call]) -> List<Text> {
   problems
 }
 
+fn early_removals(entries: [Entry]) -> List<Text> {
+  entries.filter_map(entry => {
+    :removed(_, lease_left) = entry.event else return none
+    if lease_left <= 0s { return none }
+    "at {entry.at}, n{entry.node} was removed with {lease_left} of its lease left"
+  })
+}
+
 fn service_after_removal(entries: [Entry], calls: [Call]) -> List<Text> {
   var problems = List<Text>(), removed = Set<NodeId>()
   for entry in entries {
-    if entry.event is :removed(_) { removed.add(entry.node) }
+    if entry.event is :removed(_, _) { removed.add(entry.node) }
     if not removed.has(entry.node) { continue }
     if observation(entry) is some((id, stamp)) {
       problems.push(describe_answer(entry, calls[id].request.sample, stamp))

@@ -89,8 +89,13 @@ test "a read of a lost update, or of a location that nobody wrote, is caught" {
   expect broken(readable + reads(1, 1, Version { ..update, location: "bin" })) == [:real_values]
 }
 
+test "a node that's removed during its lease is caught, though no client asks it anything" {
+  expect broken(on(0, [:removed(1, 1us)])) == [:leases]
+  expect broken(on(0, [:removed(1, 0s)])).is_empty()
+}
+
 test "a removed node that reads or writes is caught" {
-  expect broken(on(0, [:removed(1)]) + each(reads(0, 0, blank), begins(0, plain, first)))
+  expect broken(on(0, [:removed(1, 0s)]) + each(reads(0, 0, blank), begins(0, plain, first)))
     == [:leases]
 }
 

@@ -24,6 +24,7 @@ test "each other example shows what its comment says" with scenarios {
     ("competing-updates", 0, "updates: 1 done, 1 lost, 1 outdated"),
     ("stalled-writer", 0, "n0 answers #2: refused"),
     ("stopped-clock", 1, "n0 answered rice-9 v2.n0, though v4.n1 had completed"),
+    ("stopped-clock", 1, "at 101ms, n0 was removed with 100ms of its lease left"),
   )
 
   with_tool(() => {

@@ -32,7 +32,7 @@ fn section(title: Str, lines: [Text]) -> Text {
 }
 
 table detail_of(event: Event) -> Detail {
-  :suffered(_) or :resumed or :removed(_)      => :faults
+  :suffered(_) or :resumed or :removed(_, _)   => :faults
   :asked(_) or :began(_, _) or :answered(_, _) => :requests
   :sent(_, _, _) or :received(_, _)            => :messages
 }
@@ -53,7 +53,7 @@ fn describe_event(event: Event, calls: [Call]) -> Text {
     :received(sample, message) => "gets {describe_message(sample, message)} from n{message.sender}"
     :suffered(fault) => describe_fault(fault)
     :resumed => "resumes"
-    :removed(epoch) => "is removed, as its lease has expired; epoch {epoch} begins"
+    :removed(epoch, _) => "is removed, as its lease has expired; epoch {epoch} begins"
   }
 }
 

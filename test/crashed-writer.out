@@ -25,5 +25,5 @@ Checks
   ok      at most one conditional update of each version succeeded
   ok      no conditional update overwrote a write that it hadn't seen
   ok      every read returned a real write, and never a lost update
-  ok      no node served a client after it was removed
+  ok      no node was removed during its lease, or served a client afterwards
   ok      the survivors finished every write, and agree

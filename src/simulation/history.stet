@@ -12,7 +12,9 @@ pub type Event =
   | received(Sample, Message)
   | suffered(Fault)
   | resumed
-  | removed(epoch: Size)  // The membership service did this. The node may not know yet.
+  // The membership service did this, and the node may not know yet. `lease_left` is how long the
+  // leases that it was granted still had to run, by its own clock.
+  | removed(epoch: Size, lease_left: Duration)
 
 pub data Entry { at: Duration, node: NodeId, event: Event }
 

@@ -9,6 +9,7 @@ import ./scenario { Action, Fault, Scenario }
 // A node, with the things about it that it can't know itself.
 type Machine {
   node: Node,
+  granted_until: Duration,  // the longest lease that it has been sent, even if that hasn't arrived
   status: Status = :running,
   inbox: List<Input> = [],  // what has arrived during a stall
   clock_lag: Duration = 0s,
@@ -61,7 +62,7 @@ pub fn run(scenario: Scenario) -> History {
 fn Simulator.new(scenario: Scenario) -> Simulator {
   membership = Membership(scenario.node_count, scenario.lease)
   machines = List.filled_by(scenario.node_count, id => {
-    Machine { node: Node(id, membership.view, scenario.lease) }
+    Machine { node: Node(id, membership.view, scenario.lease), granted_until: scenario.lease }
   })
 
   network = Network(scenario.conditions, scenario.network_seed)
@@ -136,6 +137,8 @@ fn Simulator.inflict(edit self, id: NodeId, fault: Fault) {
   }
 }
 
+fn Machine.clock(self, now: Duration) -> Duration { max(now, @frozen_until) - @clock_lag }
+
 // Freezes that overlap count once, so that the clock never runs backward.
 fn Machine.stop_clock(edit self, from: Duration, until: Duration) {
   if until <= @frozen_until { return }
@@ -159,9 +162,14 @@ fn Simulator.resume(edit self, id: NodeId) {
 fn Simulator.renew(edit self, id: NodeId, asked_at: Duration) {
   before = @membership.view
   renewal = @membership.renew(id, asked_at, @now)
+  if renewal is :granted(_, until) {
+    @machines[id].granted_until = max(@machines[id].granted_until, until)
+  }
+
   if @membership.view.epoch != before.epoch {
     for removed in before.members.difference(@membership.view.members) {
-      @record(removed, :removed(@membership.view.epoch))
+      lease_left = @machines[removed].granted_until - @machines[removed].clock(@now)
+      @record(removed, :removed(@membership.view.epoch, max(lease_left, 0s)))
     }
   }
 
@@ -175,7 +183,7 @@ fn Simulator.deliver(edit self, id: NodeId, take input: Input) {
     :running => {
       if input is :message(sample, message) { @record(id, :received(sample, message)) }
       edit machine = @machines[id]
-      outputs = machine.node.handle(input, @now - machine.clock_lag)
+      outputs = machine.node.handle(input, machine.clock(@now))
       for output in take outputs { @carry_out(id, output) }
     }
   }

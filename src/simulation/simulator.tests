@@ -52,6 +52,15 @@ test "overlapping freezes stop the clock just once" {
   expect answers(steps) == [(299ms, :found(blank)), (300ms, :refused)]
 }
 
+test "a removal records how long the node's lease had left by its own clock" {
+  // n2's last lease runs until 140ms, and the service next hears from a node at 141ms.
+  (fault, lease_left) =
+    each((Fault.crash, 0s), (Fault.stall(300ms), 0s), (Fault.freeze(300ms), 95ms))
+
+  expect run_three([suffers(45ms, 2, fault)]).entries
+    .has(Entry { at: 141ms, node: 2, event: :removed(1, lease_left) })
+}
+
 test "an update is based on the newest version that a client was told of" {
   update = Step { at: 5ms, node: 1, action: :update_newest("oat", "bench") }
   expect answers([update, writes(0ms)]).last()
