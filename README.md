@@ -20,6 +20,11 @@ Each run prints its history, lists the replayed writes, and checks the rules in 
 seed and options always give the same run, and `random --help` lists the options. The exit code is
 0 if every check passes, 1 if one fails, and 2 for a wrong command line or script.
 
+By default, each fault strikes a node that has just been asked to write. `--cuts` adds links that go
+down between two nodes, `--bystanders` aims some faults at any node, and `--rivals` gives some of
+those writers a rival that writes the same record from beyond a cut link. `--requests` counts
+such a pair as one request.
+
 The first run's report includes these lines:
 
           1.0ms  n0 crashes

@@ -129,6 +129,9 @@ test "a long history of several records has an order too" (
     samples,
     writes: 40,
     max_gap: if is_crowded { 4ms } else { 30ms },
+    cuts: 2,
+    bystanders: 30,
+    rivals: 50,
     loss: 10,
     duplicates: 10,
   }

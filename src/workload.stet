@@ -1,4 +1,5 @@
-// Makes a random scenario from a seed: mostly reads, with faults aimed at nodes that are writing.
+// Makes a random scenario from a seed: mostly reads, with faults that are aimed at nodes that are
+// writing unless it asks for bystanders.
 import cli
 import random
 import ./protocol/records { NodeId }
@@ -16,18 +17,22 @@ pub data Workload {
   stalls: Size = 3,  // how many writers stall
   crashes: Size = 1,  // how many writers crash
   partitions: Size = 1,  // how many writers are cut off from the network
+  cuts: Size = 0,  // how many writers lose their link to one other node
   freezes: Size = 0,  // how many writers stall with their clocks stopped, which is unsafe
+  bystanders: Percent = 0,  // the percentage of those faults that needn't strike a writer
+  rivals: Percent = 0,  // the percentage of the rest that cut a writer off from a rival
   lease: Delay = default_lease,  // how long a permission to read lasts
   max_delay: Delay = 5ms,  // the longest time that a packet takes
   loss: Percent = 2,  // the percentage of packets that are lost
   duplicates: Percent = 2,  // the percentage of packets that arrive twice
 }
   where crashes < nodes, "--crashes must leave at least one node",
-    stalls + crashes + partitions + freezes <= requests, "there are more faults than requests"
+    stalls + crashes + partitions + cuts + freezes <= requests,
+    "there are more faults than requests"
 
 pub Workload is cli.Cli
 
-type FaultKind = stall | crash | partition | freeze
+type FaultKind = stall | crash | partition | cut | freeze
 
 // A node that a fault has probably put out of the cluster. Clients keep trying it for a while,
 // since that's when it could give a stale answer.
@@ -55,13 +60,14 @@ pub fn Workload.scenario(self, seed: Int) -> Scenario {
   faults.grow_by(@stalls, :stall)
   faults.grow_by(@crashes, :crash)
   faults.grow_by(@partitions, :partition)
+  faults.grow_by(@cuts, :cut)
   faults.grow_by(@freezes, :freeze)
   faults.grow_to(@requests, none)
   generator.rng.shuffle(edit faults)
 
   for fault in faults {
     generator.now += generator.time_up_to(@max_gap)
-    if fault is some(kind) { generator.add_faulty_write(kind) } else { generator.add_request() }
+    if fault is some(kind) { generator.add_fault(kind) } else { generator.add_request() }
   }
 
   Scenario {
@@ -79,8 +85,16 @@ fn Generator.time_up_to(edit self, limit: Duration) -> Duration {
 
 fn Generator.any_sample(edit self) -> Text { "sample-{@rng.below(@workload.samples)}" }
 
-fn Generator.any_write(edit self) -> Action {
-  sample = @any_sample()
+// This draws nothing at 0%, so an option that isn't used leaves every seed's scenario as it was.
+fn Generator.happens(edit self, chance: Percent) -> Bool { chance > 0 and @rng.below(100) < chance }
+
+// Returns none if no other node is healthy.
+fn Generator.any_peer(edit self, node: NodeId) -> NodeId? {
+  peers = @healthy.filter(id => id != node)
+  @rng.choice(peers)
+}
+
+fn Generator.any_write(edit self, sample: Str) -> Action {
   location = "rack-{@steps.size}"  // No two writes use the same one.
   if @rng.chance(0.5) { :ask(sample, :write(location)) } else { :update_newest(sample, location) }
 }
@@ -90,7 +104,8 @@ fn Generator.add_request(edit self) {
   nodes = @healthy + @casualties.map(casualty => casualty.node)
   node = nodes[@rng.below(nodes.size)]
   action = if @rng.below(100) < @workload.writes {
-    @any_write()
+    sample = @any_sample()
+    @any_write(sample)
   } else {
     :ask(@any_sample(), :read)
   }
@@ -98,19 +113,22 @@ fn Generator.add_request(edit self) {
   @steps.push(Step { at: @now, node, action })
 }
 
-// Adds a write, and a fault that strikes its author at about the time that its invalidations land.
-fn Generator.add_faulty_write(edit self, kind: FaultKind) {
+// The fault strikes at about the time that the node's invalidations land, if it's writing.
+fn Generator.add_fault(edit self, kind: FaultKind) {
   node = @healthy[@rng.below(@healthy.size)]
-  write = @any_write()
-  @steps.push(Step { at: @now, node, action: write })
+  if @happens(@workload.bystanders) { @add_request() } else { @add_write(node) }
 
   lease = @workload.lease
-  is_long = kind != :crash and @spare_nodes > 0 and @rng.chance(0.5)
+  is_long = kind is not :crash | :cut and @spare_nodes > 0 and @rng.chance(0.5)
   length = if is_long { lease + @time_up_to(lease * 2) } else { @time_up_to(lease / 2) }
   fault: Fault = match kind {
     :stall => :stall(length)
     :crash => :crash
     :partition => :isolate(length)
+    :cut => {
+      peer = @any_peer(node) else return
+      @cut_from(peer)
+    }
     :freeze => :freeze(length)
   }
 
@@ -121,4 +139,24 @@ fn Generator.add_faulty_write(edit self, kind: FaultKind) {
     @healthy.retain(id => id != node)
     @casualties.push(Casualty { node, tried_until: step.ends_at() + lease / 2 })
   }
+}
+
+// Rivals that can't reach each other are both still trying when one of them is removed, which is
+// when the rules about epochs matter.
+fn Generator.add_write(edit self, node: NodeId) {
+  sample = @any_sample()
+  if @happens(@workload.rivals) and @any_peer(node) is some(rival) {
+    cut = @cut_from(rival)
+    @steps.push(Step { at: @now, node, action: :suffer(cut) })
+    write = @any_write(sample)
+    @steps.push(Step { at: @now, node: rival, action: write })
+  }
+
+  write = @any_write(sample)
+  @steps.push(Step { at: @now, node, action: write })
+}
+
+// Both nodes can still renew their leases, so a cut costs no members however long it lasts.
+fn Generator.cut_from(edit self, peer: NodeId) -> Fault {
+  :cut(peer, @time_up_to(@workload.lease * 3))
 }

@@ -11,6 +11,9 @@ test "every rule holds, whatever the faults" (
   crashes: Few,
   stalls: Few,
   partitions: Few,
+  cuts: Few,
+  bystanders: Percent,
+  rivals: Percent,
   writes: Percent,
   loss: ModerateLoss,
   duplicates: Percent,
@@ -24,12 +27,51 @@ test "every rule holds, whatever the faults" (
     stalls,
     crashes: min(crashes, nodes - 1),
     partitions,
+    cuts,
+    bystanders,
+    rivals,
     max_delay: if is_slow { 60ms } else { 4ms },
     loss,
     duplicates,
   }
 
   expect checker.check(simulator.run(workload.scenario(seed))) == []
+}
+
+const calm = Workload { requests: 50, writes: 0, stalls: 0, crashes: 0, partitions: 0 }
+
+fn written_sample(step: Step) -> Str? {
+  match step.action {
+    :ask(sample, :write(_)) | :update_newest(sample, _) => sample
+    else => none
+  }
+}
+
+fn cut_links(scenario: Scenario) -> List<(NodeId, NodeId)> {
+  scenario.steps.filter_map(step => {
+    if step.action is :suffer(:cut(peer, _)) { (step.node, peer) } else { none }
+  })
+}
+
+test "a cut is between two different nodes, and costs no members" (seed: Int) {
+  scenario = Workload { ..calm, cuts: 4, loss: 0 }.scenario(seed)
+  expect cut_links(scenario).count(((node, peer)) => node != peer) == 4
+  expect simulator.run(scenario).survivors.size == 5
+  expect cut_links(Workload { ..calm, nodes: 1, cuts: 4, rivals: 100 }.scenario(seed)).is_empty()
+}
+
+test "a bystander suffers a fault without having written" (seed: Int) {
+  steps = Workload { ..calm, stalls: 2, crashes: 2, bystanders: 100 }.scenario(seed).steps
+  expect steps.count(step => step.action is :suffer(_)) == 4
+  expect steps.all(step => written_sample(step) is none)
+}
+
+test "rivals write one record at one time, and can't reach each other" (seed: Int) {
+  scenario = Workload { ..calm, crashes: 1, rivals: 100 }.scenario(seed)
+  writes = scenario.steps.filter(step => written_sample(step) is not none)
+  [rival, writer] = writes else panic("there should be two writes")
+  expect rival.at == writer.at and written_sample(rival) == written_sample(writer)
+  expect cut_links(scenario) == [(writer.node, rival.node)]
 }
 
 test "a seed decides the whole history" {
@@ -51,7 +93,9 @@ test "without faults every request is served, and updates both win and lose" {
 }
 
 test "a survivor answers every request that it gets" (seed: Int) {
-  history = simulator.run(Workload { requests: 150, writes: 30 }.scenario(seed))
+  plain = Workload { requests: 150, writes: 30 }
+  workload = each(plain, Workload { ..plain, cuts: 2, bystanders: 30, rivals: 50 })
+  history = simulator.run(workload.scenario(seed))
   calls = history.calls()
   for entry in history.entries {
     :asked(request) = entry.event else continue

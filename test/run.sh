@@ -10,6 +10,12 @@ sweep() {
 sweep
 sweep --requests 200 --samples 1 --writes 80 --loss 20 --duplicates 20 --crashes 3
 sweep --requests 200 --samples 1 --writes 50 --nodes 9 --lease 30ms --max-delay 25ms --stalls 20
+sweep --requests 300 --cuts 5 --bystanders 50 --rivals 50 --crashes 2
+
+# Few writes, and rivals that are removed before they can resend. This is the one that notices a
+# mistake about epochs (see slow/planted-bugs.py), which a later write would usually hide.
+sweep --nodes 4 --requests 40 --max-gap 100ms --lease 40ms --max-delay 15ms \
+  --stalls 0 --crashes 0 --partitions 6 --cuts 2 --bystanders 20 --rivals 80
 
 "$PROGRAM" random --requests 500000 --samples 50000 > out
 "$PROGRAM" random --nodes 60 --crashes 10 > out
