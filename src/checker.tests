@@ -1,6 +1,5 @@
 // Histories made by hand, each of which breaks a rule that the real nodes keep.
-import ./protocol/node { Request }
-import ./protocol/records { Answer, Operation }
+import ./protocol/records { Answer, Operation, Request }
 import ./protocol/replica { Body, Message }
 import ./simulation/history { Event, FinalCopy, Survivor }
 

@@ -1,8 +1,7 @@
 // Compares what the clients saw with plain records. Unlike the checker, this doesn't trust the
 // order of the stamps. It searches every order of a record's calls that respects when they began
 // and ended. Records are independent, so each gets a search of its own.
-import ./protocol/node { Request }
-import ./protocol/records { Answer, Operation, Stamp, Version, blank }
+import ./protocol/records { Answer, Operation, Request, Stamp, Version, blank }
 import ./script
 import ./simulation/history { Call, Entry, Event, History }
 import ./simulation/simulator

@@ -1,7 +1,6 @@
 // Puts a run into words.
 import ./checker { Rule, Violation }
-import ./protocol/node { Request }
-import ./protocol/records { Answer, NodeId, Version }
+import ./protocol/records { Answer, NodeId, Request, Version }
 import ./protocol/replica { Message }
 import ./replays { Replay }
 import ./simulation/history { Call, Event, History }

@@ -1,7 +1,7 @@
 // One node: a replica of every record, with the lease, the queues and the timeouts around them. It
 // turns each input into outputs, and leaves the clock and the network to its caller.
 import ./membership { Renewal, View }
-import ./records { Answer, NodeId, Operation, Sample, Stamp }
+import ./records { Answer, NodeId, Request, RequestId, Sample, Stamp }
 import ./replica { Message, Replica }
 
 // How often a node expects a tick. It asks to renew its lease at each one.
@@ -11,9 +11,6 @@ pub const tick_interval = 10ms
 // doesn't set off a replay on every node.
 const resend_timeout = 20ms
 const replay_timeout = 60ms
-
-pub type RequestId = Size
-pub data Request { id: RequestId, sample: Sample, operation: Operation }
 
 pub type Input = request(Request) | message(Sample, Message) | renewal(Renewal) | tick
 

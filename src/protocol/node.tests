@@ -1,4 +1,4 @@
-import ./records { Version, blank }
+import ./records { Operation, Version, blank }
 import ./replica { Body }
 
 const by_n0 = Version { stamp: Stamp { counter: 2, author: 0 }, location: "freezer" }

@@ -41,6 +41,9 @@ pub type Operation =
   | write(Location)
   | update(Location, expected: Stamp)  // a write on condition that the record is at this version
 
+pub type RequestId = Size
+pub data Request { id: RequestId, sample: Sample, operation: Operation }
+
 pub type Answer =
   | found(Version)
   | written(Stamp)

@@ -1,6 +1,5 @@
 // What the simulator records of a run, for the checker and the report.
-import /src/protocol/node { Request, RequestId }
-import /src/protocol/records { Answer, NodeId, Sample, Stamp, Version, blank }
+import /src/protocol/records { Answer, NodeId, Request, RequestId, Sample, Stamp, Version, blank }
 import /src/protocol/replica { Message }
 import ./scenario { Fault }
 

@@ -1,7 +1,7 @@
 // Runs the nodes and the membership service through a scenario, in simulated time.
 import /src/protocol/membership { Membership }
-import /src/protocol/node { Input, Node, Output, Request, tick_interval }
-import /src/protocol/records { NodeId, Operation, Sample, Stamp, blank }
+import /src/protocol/node { Input, Node, Output, tick_interval }
+import /src/protocol/records { NodeId, Operation, Request, Sample, Stamp, blank }
 import ./history { Entry, Event, FinalCopy, History, Survivor }
 import ./network { Endpoint, Network }
 import ./scenario { Action, Fault, Scenario }
