@@ -1,5 +1,6 @@
 // One node: a replica of every record, with the lease, the queues and the timeouts around them. It
 // turns each input into outputs, and leaves the clock and the network to its caller.
+import ./diary { Diarist }
 import ./membership { Renewal, View }
 import ./records { Answer, NodeId, Request, RequestId, Sample, Stamp }
 import ./replica { Message, Replica }
@@ -23,15 +24,25 @@ pub type Output =
 data Timeout { stamp: Stamp, due: Duration }
 
 pub type Node {
-  id: NodeId,
-  view: View,
-  lease_until: Duration,
+  pub readonly id: NodeId,
+  pub readonly view: View,
+  pub readonly lease_until: Duration,
   pub readonly is_removed: Bool = false,
-  pub readonly replicas: Map<Sample, Replica> = Map(),  // A record that's missing here is blank.
+  pub readonly replicas: Map<Sample, Diarist> = Map(),  // A record that's missing here is blank.
   waiting: Map<Sample, Deque<Request>> = Map(),
   writing: Map<Sample, RequestId> = Map(),
   timeouts: Map<Sample, Timeout> = Map(),  // one for each copy that isn't valid
 }
+  // Every replica is this node's, and has its latest view.
+  claim every _, diarist in @replicas {
+    diarist.replica.id == @id and identical(diarist.replica.view, @view)
+  }
+  claim every method except [handle, diarist] {
+    @id == old @id
+      and identical(@view, old @view)
+      and @lease_until == old @lease_until
+      and @is_removed == old @is_removed
+  }
 
 pub fn Node.new(id: NodeId, view: View, lease_until: Duration) -> Node {
   Node { id, view, lease_until }
@@ -48,6 +59,15 @@ pub fn Node.handle(edit self, take input: Input, now: Duration) -> List<Output> 
   claim @lease_until == old @lease_until
     or (input is :renewal(:granted(_, until)) and @lease_until == until)
 
+  // The view changes exactly when a grant brings a later one.
+  claim if input is :renewal(:granted(view, _))
+      and view.epoch > old @view.epoch
+      and not @is_removed {
+    identical(@view, view)
+  } else {
+    identical(@view, old @view)
+  }
+
   var outputs = List<Output>()
   if @is_removed {
     if input is :request(request) { outputs.push(:answer(request.id, :refused)) }
@@ -60,11 +80,11 @@ pub fn Node.handle(edit self, take input: Input, now: Duration) -> List<Output> 
       @advance(request.sample, now, edit outputs)
     }
     :message(sample, message) => {
-      if @replica(sample).receive(message) is some(reply) {
+      if @diarist(sample).receive(message) is some(reply) {
         if reply.body is :acknowledge(_) {
           outputs.push(:send([message.sender], sample, reply))
         } else {
-          outputs.push(broadcast(@replica(sample), sample, reply))
+          outputs.push(broadcast(@replicas[sample].replica, sample, reply))
         }
       }
 
@@ -74,7 +94,7 @@ pub fn Node.handle(edit self, take input: Input, now: Duration) -> List<Output> 
       @lease_until = max(@lease_until, until)
       if view.epoch > @view.epoch {
         @view = view
-        for _, edit replica in @replicas { replica.install(view) }
+        install_everywhere(edit @replicas, view)
         for sample in @timeouts.keys() { @replay(sample, now, edit outputs) }
       }
     }
@@ -98,8 +118,19 @@ spec fn serves_nobody(outputs: [Output]) -> Bool {
 
 fn Node.has_lease(self, now: Duration) -> Bool { now < @lease_until and not @is_removed }
 
-fn Node.replica(edit self, sample: Str) -> edit Replica {
-  @replicas.get_or_insert_by(sample, () => Replica(@id, @view))
+fn Node.diarist(edit self, sample: Str) -> edit Diarist {
+  @replicas.get_or_insert_by(sample, () => Diarist(@id, @view))
+}
+
+fn install_everywhere(edit replicas: Map<Sample, Diarist>, view: View) {
+  proved require every _, diarist in replicas { diarist.replica.view.epoch < view.epoch }
+  claim every sample, diarist in replicas {
+    (old replicas).get(sample) is some(before)
+      and diarist.replica.id == before.replica.id
+      and identical(diarist.replica.view, view)
+  }
+
+  for _, edit diarist in replicas { diarist.install(view) }
 }
 
 // Addresses a coordinator's message to the members that need it.
@@ -115,15 +146,19 @@ fn broadcast(replica: Replica, sample: Str, take message: Message) -> Output {
 }
 
 fn Node.replay(edit self, sample: Str, now: Duration, edit outputs: List<Output>) {
-  edit replica = @replica(sample)
-  invalidation = replica.replay() else panic("only a copy that isn't valid has a timeout")
-  outputs.push(broadcast(replica, sample, invalidation))
+  claim if not @has_lease(now) and serves_nobody(old outputs) { serves_nobody(outputs) }
+
+  edit diarist = @diarist(sample)
+  invalidation = diarist.replay() else panic("only a copy that isn't valid has a timeout")
+  outputs.push(broadcast(diarist.replica, sample, invalidation))
   _ = @timeouts.swap_remove(sample)
   @advance(sample, now, edit outputs)
 }
 
 // Does all that can be done for a record until another input comes.
 fn Node.advance(edit self, sample: Str, now: Duration, edit outputs: List<Output>) {
+  claim if not @has_lease(now) and serves_nobody(old outputs) { serves_nobody(outputs) }
+
   loop {
     @finish_write(sample, edit outputs)
     if not @has_lease(now) or not @serve_next(sample, edit outputs) { break }
@@ -133,14 +168,16 @@ fn Node.advance(edit self, sample: Str, now: Duration, edit outputs: List<Output
 }
 
 fn Node.finish_write(edit self, sample: Str, edit outputs: List<Output>) {
-  edit replica = @replica(sample)
+  claim if serves_nobody(old outputs) { serves_nobody(outputs) }
+
+  edit diarist = @diarist(sample)
 
   // The last member has nobody to wait for, so no acknowledgment would prompt this.
-  if replica.validate_if_acknowledged() is some(validation) {
-    outputs.push(broadcast(replica, sample, validation))
+  if diarist.validate_if_acknowledged() is some(validation) {
+    outputs.push(broadcast(diarist.replica, sample, validation))
   }
 
-  if replica.take_answer() is some(answer) {
+  if diarist.take_answer() is some(answer) {
     id = @writing.swap_remove(sample) else panic("a replica's own write comes from a request")
     outputs.push(:answer(id, answer))
   }
@@ -149,13 +186,13 @@ fn Node.finish_write(edit self, sample: Str, edit outputs: List<Output>) {
 // Serves the record's oldest request. Returns false if there's none, or if it has to keep waiting.
 fn Node.serve_next(edit self, sample: Str, edit outputs: List<Output>) -> Bool {
   request = @waiting.get(sample)?.first() else return false
-  edit replica = @replica(sample)
-  match replica.serve(request.operation) {
+  edit diarist = @diarist(sample)
+  match diarist.serve(request) {
     :not_ready => return false
     :answered(answer) => outputs.push(:answer(request.id, answer))
     :began(invalidation) => {
-      outputs.push(:began(request.id, replica.held.stamp))
-      outputs.push(broadcast(replica, sample, invalidation))
+      outputs.push(:began(request.id, diarist.replica.held.stamp))
+      outputs.push(broadcast(diarist.replica, sample, invalidation))
       @writing[sample] = request.id
     }
   }
@@ -167,7 +204,7 @@ fn Node.serve_next(edit self, sample: Str, edit outputs: List<Output>) -> Bool {
 
 // Each new version gets a full timeout, so that a busy record isn't replayed needlessly.
 fn Node.update_timeout(edit self, sample: Str, now: Duration) {
-  replica = @replicas[sample]
+  replica = @replicas[sample].replica
   if replica.state == :valid {
     _ = @timeouts.swap_remove(sample)
   } else if @timeouts.get(sample)?.stamp != replica.held.stamp {
@@ -178,6 +215,8 @@ fn Node.update_timeout(edit self, sample: Str, now: Duration) {
 
 // A write that has begun isn't refused, since it may still take effect.
 fn Node.refuse_waiting(edit self, edit outputs: List<Output>) {
+  claim if serves_nobody(old outputs) { serves_nobody(outputs) }
+
   for _, queue in @waiting {
     for request in queue { outputs.push(:answer(request.id, :refused)) }
   }

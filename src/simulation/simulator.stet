@@ -226,7 +226,8 @@ fn Simulator.survivors(self) -> List<Survivor> {
   for id, machine in @machines {
     if machine.status == :crashed or not @membership.view.members.has(id) { continue }
     var copies = Map<Sample, FinalCopy>()
-    for sample, replica in machine.node.replicas {
+    for sample, diarist in machine.node.replicas {
+      replica = diarist.replica
       copies[sample] = FinalCopy { version: replica.held, is_valid: replica.state == :valid }
     }
 
