@@ -22,6 +22,7 @@ pub spec data Diary {
 
 // The rules that a replica keeps by itself.
 pub spec fn Diary.is_sound(self, id: NodeId) -> Bool {
+  opaque
   (every held in @holdings { @views.has(held.epoch) and @has_origin(held) })
     and (every early in @holdings {
       every late in @holdings { early.epoch >= late.epoch or early.stamp <= late.stamp }
@@ -124,6 +125,20 @@ pub spec fn Diary.extends(self, earlier: Diary) -> Bool {
     and every stamp, write in earlier.writes { @writes.get(stamp) == write }
 }
 
+// True if the replica decided on this answer, and for this request.
+pub spec fn Diary.gave(self, request: Request, answer: Answer) -> Bool {
+  @answers.has(answer) and match answer {
+    :found(_) => request.operation is :read
+    :outdated(stamp) => request.operation is :update(_, expected) and expected != stamp
+    :written(stamp) | :lost(stamp) => @began(request, stamp)
+    :refused => false
+  }
+}
+
+pub spec fn Diary.began(self, request: Request, stamp: Stamp) -> Bool {
+  @writes.get(stamp) is some(write) and write.request == request
+}
+
 // A replica that keeps a diary. A node can change its replicas only through these methods.
 pub type Diarist { pub readonly replica: Replica, pub readonly diary: ProofOnly<Diary> }
   claim @diary.is_sound(@replica.id)
@@ -156,6 +171,11 @@ pub type Diarist { pub readonly replica: Replica, pub readonly diary: ProofOnly<
   claim every method {
     @diary.extends(old @diary) and @replica.id == old @replica.id
   }
+  claim every method { @replica.held.stamp >= old @replica.held.stamp }
+  claim every method except [receive] { @diary.heard == old @diary.heard }
+  claim every method except [serve] { identical(@diary.writes, old @diary.writes) }
+  claim every method except [serve, take_answer] { @writer() == (old self).writer() }
+  claim every method except [install] { identical(@diary.views, old @diary.views) }
   claim every method except [install] { identical(@replica.view, old @replica.view) }
 
 pub spec fn acknowledgment(sender: NodeId, held: Holding) -> Message {
@@ -180,12 +200,43 @@ spec fn Diary.entering(self, replica: Replica) -> Diary {
   Diary { ..self, views: @views.with_entry(replica.view.epoch, replica.view) }.noting(replica, none)
 }
 
+// The request whose write has begun, until its answer is taken.
+pub spec fn Diarist.writer(self) -> Request? {
+  stamp = match (@replica.own_write, @replica.answer) {
+    (some(own), _) => own.stamp
+    (none, some(:written(stamp)) | some(:lost(stamp))) => stamp
+    else => return none
+  }
+
+  @diary.writes.get(stamp)?.request
+}
+
 pub fn Diarist.new(id: NodeId, view: View) -> Diarist {
+  claim result.replica.id == id and identical(result.replica.view, view) and result.writer() is none
+  claim result.diary.heard.is_empty() and result.diary.writes.is_empty()
+  claim identical(result.diary.views, SpecMap<Size, View>().with_entry(view.epoch, view))
+
   replica = Replica(id, view)
   Diarist { diary: proof_only(Diary {}.entering(replica)), replica }
 }
 
 pub fn Diarist.serve(edit self, request: Request) -> Service {
+  claim if result is not :began(_) {
+    identical(@diary.writes, old @diary.writes) and @writer() == (old self).writer()
+  }
+
+  claim if result is :answered(answer) {
+    @diary.gave(request, answer) and answer.reached() == old @replica.held.stamp
+  }
+
+  claim if result is :began(invalidation) {
+    write = Write { request, base: old @replica.held.stamp }
+    identical(@diary.writes, (old @diary.writes).with_entry(@replica.held.stamp, write))
+      and @replica.held.stamp > write.base
+      and @writer() == request
+      and @diary.said.has(invalidation)
+  }
+
   spec write = Write { request, base: @replica.held.stamp }
   service = @replica.serve(request.operation)
   @diary = proof_only(
@@ -203,18 +254,25 @@ pub fn Diarist.serve(edit self, request: Request) -> Service {
 }
 
 pub fn Diarist.receive(edit self, message: Message) -> Message? {
+  claim @diary.heard == old @diary.heard + [message]
+  claim if result is some(reply) { @diary.said.has(reply) }
+
   reply = @replica.receive(message)
   @diary = proof_only(Diary { ..@diary, heard: @diary.heard + [message] }.noting(@replica, reply))
   reply
 }
 
 pub fn Diarist.validate_if_acknowledged(edit self) -> Message? {
+  claim if result is some(validation) { @diary.said.has(validation) }
+
   validation = @replica.validate_if_acknowledged()
   @diary = proof_only(@diary.noting(@replica, validation))
   validation
 }
 
 pub fn Diarist.replay(edit self) -> Message? {
+  claim if result is some(invalidation) { @diary.said.has(invalidation) }
+
   invalidation = @replica.replay()
   @diary = proof_only(@diary.noting(@replica, invalidation))
   invalidation
@@ -223,9 +281,20 @@ pub fn Diarist.replay(edit self) -> Message? {
 pub fn Diarist.install(edit self, view: View) {
   proved require view.epoch > @replica.view.epoch
   claim identical(@replica.view, view)
+  claim identical(@diary.views, (old @diary.views).with_entry(view.epoch, view))
 
   @replica.install(view)
   @diary = proof_only(@diary.entering(@replica))
 }
 
-pub fn Diarist.take_answer(edit self) -> Answer? { @replica.take_answer() }
+pub fn Diarist.take_answer(edit self) -> Answer? {
+  claim match result {
+    some(answer) => answer is :written(_) | :lost(_)
+      and (old self).writer() is some(request)
+      and @diary.gave(request, answer)
+      and @writer() is none
+    none => @writer() == (old self).writer()
+  }
+
+  @replica.take_answer()
+}

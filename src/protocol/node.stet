@@ -1,8 +1,10 @@
 // One node: a replica of every record, with the lease, the queues and the timeouts around them. It
 // turns each input into outputs, and leaves the clock and the network to its caller.
-import ./diary { Diarist }
+part accounts
+
+import ./diary { Diarist, Diary }
 import ./membership { Renewal, View }
-import ./records { Answer, NodeId, Request, RequestId, Sample, Stamp }
+import ./records { Answer, NodeId, Request, RequestId, Sample, Stamp, blank }
 import ./replica { Message, Replica }
 
 // How often a node expects a tick. It asks to renew its lease at each one.
@@ -32,20 +34,34 @@ pub type Node {
   waiting: Map<Sample, Deque<Request>> = Map(),
   writing: Map<Sample, RequestId> = Map(),
   timeouts: Map<Sample, Timeout> = Map(),  // one for each copy that isn't valid
+  pub readonly given: ProofOnly<Given>,
 }
   // Every replica is this node's, and has its latest view.
   claim every _, diarist in @replicas {
     diarist.replica.id == @id and identical(diarist.replica.view, @view)
   }
+  claim @given.views.get(@view.epoch) is some(view) and identical(view, @view)
+  claim every epoch, _ in @given.views { epoch <= @view.epoch }
+  // A replica gets only its own record's messages and requests.
+  claim every sample, diarist in @replicas { @given.covers(sample, diarist.diary) }
+  claim every sample, queue in @waiting {
+    every request in queue { request.sample == sample and @given.requests.has(request) }
+  }
+  // The node knows whose write each replica is making.
+  claim every sample, diarist in @replicas {
+    if diarist.writer() is some(request) { @writing.get(sample) == request.id }
+  }
+  claim follows(@replicas, @given.start)
+  claim every method except [diarist] { @id == old @id }
   claim every method except [handle, diarist] {
-    @id == old @id
+    identical(@given, old @given)
       and identical(@view, old @view)
       and @lease_until == old @lease_until
       and @is_removed == old @is_removed
   }
 
 pub fn Node.new(id: NodeId, view: View, lease_until: Duration) -> Node {
-  Node { id, view, lease_until }
+  Node { id, view, lease_until, given: proof_only(Given {}.entering(view)) }
 }
 
 pub fn Node.has_only_valid_copies(self) -> Bool { @timeouts.is_empty() }
@@ -68,6 +84,12 @@ pub fn Node.handle(edit self, take input: Input, now: Duration) -> List<Output> 
     identical(@view, old @view)
   }
 
+  // Each output is one that the right replica decided on, for the right request.
+  claim @accounts_for(result)
+  spec noted = (old @given).after(old input, now, old @replicas)
+  claim identical(@given, if @view.epoch > old @view.epoch { noted.entering(@view) } else { noted })
+
+  @given = proof_only(noted)
   var outputs = List<Output>()
   if @is_removed {
     if input is :request(request) { outputs.push(:answer(request.id, :refused)) }
@@ -88,6 +110,8 @@ pub fn Node.handle(edit self, take input: Input, now: Duration) -> List<Output> 
         }
       }
 
+      prove @accounts_for(outputs)
+      prove serves_nobody(outputs)
       @advance(sample, now, edit outputs)
     }
     :renewal(:granted(view, until)) => {
@@ -95,14 +119,36 @@ pub fn Node.handle(edit self, take input: Input, now: Duration) -> List<Output> 
       if view.epoch > @view.epoch {
         @view = view
         install_everywhere(edit @replicas, view)
-        for sample in @timeouts.keys() { @replay(sample, now, edit outputs) }
+        @given = proof_only(@given.entering(view))
+        prove every sample, diarist in @replicas { @given.covers(sample, diarist.diary) } by {
+          covers_new_view(
+            old @given,
+            @given,
+            sample,
+            (old @replicas)[sample].diary,
+            diarist.diary,
+            view,
+          )
+        }
+
+        for sample in @timeouts.keys() {
+          invariant @accounts_for(outputs)
+          invariant @has_lease(now) or serves_nobody(outputs)
+
+          @replay(sample, now, edit outputs)
+        }
       }
     }
     :renewal(:removed) => @is_removed = true
     :tick => {
       outputs.push(:renew(now))
       overdue = @timeouts.filter((_, timeout) => timeout.due <= now)
-      for sample, _ in overdue { @replay(sample, now, edit outputs) }
+      for sample, _ in overdue {
+        invariant @accounts_for(outputs)
+        invariant @has_lease(now) or serves_nobody(outputs)
+
+        @replay(sample, now, edit outputs)
+      }
     }
   }
 
@@ -124,8 +170,13 @@ fn Node.diarist(edit self, sample: Str) -> edit Diarist {
 
 fn install_everywhere(edit replicas: Map<Sample, Diarist>, view: View) {
   proved require every _, diarist in replicas { diarist.replica.view.epoch < view.epoch }
+  claim follows(replicas, old replicas)
   claim every sample, diarist in replicas {
     (old replicas).get(sample) is some(before)
+      and diarist.diary.heard == before.diary.heard
+      and identical(diarist.diary.writes, before.diary.writes)
+      and identical(diarist.diary.views, before.diary.views.with_entry(view.epoch, view))
+      and diarist.writer() == before.writer()
       and diarist.replica.id == before.replica.id
       and identical(diarist.replica.view, view)
   }
@@ -135,6 +186,8 @@ fn install_everywhere(edit replicas: Map<Sample, Diarist>, view: View) {
 
 // Addresses a coordinator's message to the members that need it.
 fn broadcast(replica: Replica, sample: Str, take message: Message) -> Output {
+  claim result is :send(_, about, sent) and about == sample and sent == message
+
   members = replica.view.members.keys()
   recipients = if message.body is :invalidate(_) {
     members.filter(member => replica.awaits(member))
@@ -146,17 +199,20 @@ fn broadcast(replica: Replica, sample: Str, take message: Message) -> Output {
 }
 
 fn Node.replay(edit self, sample: Str, now: Duration, edit outputs: List<Output>) {
+  claim if (old self).accounts_for(old outputs) { @accounts_for(outputs) }
   claim if not @has_lease(now) and serves_nobody(old outputs) { serves_nobody(outputs) }
 
   edit diarist = @diarist(sample)
   invalidation = diarist.replay() else panic("only a copy that isn't valid has a timeout")
   outputs.push(broadcast(diarist.replica, sample, invalidation))
   _ = @timeouts.swap_remove(sample)
+  proof still_accounts_for(old outputs, old @replicas, @replicas, @given)
   @advance(sample, now, edit outputs)
 }
 
 // Does all that can be done for a record until another input comes.
 fn Node.advance(edit self, sample: Str, now: Duration, edit outputs: List<Output>) {
+  claim if (old self).accounts_for(old outputs) { @accounts_for(outputs) }
   claim if not @has_lease(now) and serves_nobody(old outputs) { serves_nobody(outputs) }
 
   loop {
@@ -168,6 +224,7 @@ fn Node.advance(edit self, sample: Str, now: Duration, edit outputs: List<Output
 }
 
 fn Node.finish_write(edit self, sample: Str, edit outputs: List<Output>) {
+  claim if (old self).accounts_for(old outputs) { @accounts_for(outputs) }
   claim if serves_nobody(old outputs) { serves_nobody(outputs) }
 
   edit diarist = @diarist(sample)
@@ -181,19 +238,35 @@ fn Node.finish_write(edit self, sample: Str, edit outputs: List<Output>) {
     id = @writing.swap_remove(sample) else panic("a replica's own write comes from a request")
     outputs.push(:answer(id, answer))
   }
+
+  proof still_accounts_for(old outputs, old @replicas, @replicas, @given)
 }
 
 // Serves the record's oldest request. Returns false if there's none, or if it has to keep waiting.
 fn Node.serve_next(edit self, sample: Str, edit outputs: List<Output>) -> Bool {
+  claim if (old self).accounts_for(old outputs) { @accounts_for(outputs) }
+
   request = @waiting.get(sample)?.first() else return false
+  prove request.sample == sample and @given.requests.has(request)
+  spec floor = stamp_of(@given.start, sample)
   edit diarist = @diarist(sample)
-  match diarist.serve(request) {
+  prove floor <= diarist.replica.held.stamp
+  service = diarist.serve(request)
+  prove follows(@replicas, old @replicas)
+  proof still_accounts_for(old outputs, old @replicas, @replicas, @given)
+  match service {
     :not_ready => return false
-    :answered(answer) => outputs.push(:answer(request.id, answer))
+    :answered(answer) => {
+      prove is_at_least(answer, floor)
+      prove is_accounted_for(:answer(request.id, answer), @replicas, @given)
+      outputs.push(:answer(request.id, answer))
+    }
     :began(invalidation) => {
       outputs.push(:began(request.id, diarist.replica.held.stamp))
       outputs.push(broadcast(diarist.replica, sample, invalidation))
       @writing[sample] = request.id
+      prove diary_of(@replicas, sample).began(request, stamp_of(@replicas, sample))
+      prove is_accounted_for(:began(request.id, stamp_of(@replicas, sample)), @replicas, @given)
     }
   }
 
@@ -215,10 +288,17 @@ fn Node.update_timeout(edit self, sample: Str, now: Duration) {
 
 // A write that has begun isn't refused, since it may still take effect.
 fn Node.refuse_waiting(edit self, edit outputs: List<Output>) {
+  claim if (old self).accounts_for(old outputs) { @accounts_for(outputs) }
   claim if serves_nobody(old outputs) { serves_nobody(outputs) }
 
   for _, queue in @waiting {
-    for request in queue { outputs.push(:answer(request.id, :refused)) }
+    invariant if @accounts_for(old outputs) { @accounts_for(outputs) }
+
+    for request in queue {
+      invariant if @accounts_for(old outputs) { @accounts_for(outputs) }
+
+      outputs.push(:answer(request.id, :refused))
+    }
   }
 
   @waiting.clear()

@@ -1,0 +1,117 @@
+// The words in which a Node's claims tie its inputs and outputs to its replicas' diaries.
+part of node
+
+// All that a node has been given, and each view that it has had.
+pub spec data Given {
+  requests: List<Request> = [],
+  messages: List<(Sample, Message)> = [],
+  views: SpecMap<Size, View> = SpecMap(),  // by epoch
+  now: Duration = 0s,                      // when the latest input came
+  start: Map<Sample, Diarist> = Map(),     // the replicas as they were then
+}
+
+pub spec fn Given.after(self, input: Input, now: Duration, start: Map<Sample, Diarist>) -> Given {
+  Given {
+    requests: if input is :request(request) { @requests + [request] } else { @requests },
+    messages: if input is :message(sample, message) {
+      @messages + [(sample, message)]
+    } else {
+      @messages
+    },
+    views: @views,
+    now,
+    start,
+  }
+}
+
+pub spec fn Given.entering(self, view: View) -> Given {
+  Given { ..self, views: @views.with_entry(view.epoch, view) }
+}
+
+// True if all that came into the diary from outside was given to the node, for this record.
+pub spec fn Given.covers(self, sample: Sample, diary: Diary) -> Bool {
+  (every message in diary.heard { @messages.has((sample, message)) })
+    and (every _, write in diary.writes {
+      write.request.sample == sample and @requests.has(write.request)
+    })
+    and every epoch, view in diary.views {
+      @views.get(epoch) is some(given) and identical(given, view)
+    }
+}
+
+pub spec fn diary_of(replicas: Map<Sample, Diarist>, sample: Sample) -> Diary {
+  if replicas.get(sample) is some(diarist) { diarist.diary } else { Diary {} }
+}
+
+pub spec fn stamp_of(replicas: Map<Sample, Diarist>, sample: Sample) -> Stamp {
+  if replicas.get(sample) is some(diarist) { diarist.replica.held.stamp } else { blank.stamp }
+}
+
+pub spec fn follows(later: Map<Sample, Diarist>, earlier: Map<Sample, Diarist>) -> Bool {
+  every sample, before in earlier {
+    later.get(sample) is some(diarist)
+      and diarist.diary.extends(before.diary)
+      and diarist.replica.held.stamp >= before.replica.held.stamp
+  }
+}
+
+// True if the replica of the right record decided on each output, for the right request, and from a
+// copy that's no older than it was when the latest input came.
+pub spec fn Node.accounts_for(self, outputs: [Output]) -> Bool {
+  every output in outputs { is_accounted_for(output, @replicas, @given) }
+}
+
+pub spec fn is_accounted_for(output: Output, replicas: Map<Sample, Diarist>, given: Given) -> Bool {
+  opaque
+  match output {
+    :send(_, sample, message) => diary_of(replicas, sample).said.has(message)
+    :began(id, stamp) => any request in given.requests {
+      request.id == id
+        and diary_of(replicas, request.sample).began(request, stamp)
+        and stamp > stamp_of(given.start, request.sample)
+    }
+    :answer(id, answer) => any request in given.requests {
+      request.id == id
+        and (answer == :refused
+          or (diary_of(replicas, request.sample).gave(request, answer)
+            and is_at_least(answer, stamp_of(given.start, request.sample))))
+    }
+    :renew(asked_at) => asked_at == given.now
+  }
+}
+
+pub spec fn is_at_least(answer: Answer, floor: Stamp) -> Bool {
+  match answer {
+    :found(version) => version.stamp >= floor
+    :outdated(stamp) => stamp >= floor
+    :written(_) | :lost(_) | :refused => true
+  }
+}
+
+proof fn still_accounts_for(
+  outputs: [Output],
+  earlier: Map<Sample, Diarist>,
+  later: Map<Sample, Diarist>,
+  given: Given,
+) {
+  require follows(later, earlier)
+  claim every output in outputs {
+    if is_accounted_for(output, earlier, given) { is_accounted_for(output, later, given) }
+  }
+}
+
+proof fn covers_new_view(
+  earlier: Given,
+  later: Given,
+  sample: Sample,
+  before: Diary,
+  after: Diary,
+  view: View,
+) {
+  require earlier.covers(sample, before)
+  require later.requests == earlier.requests, later.messages == earlier.messages
+  require identical(later.views, earlier.views.with_entry(view.epoch, view))
+  require after.heard == before.heard, identical(after.writes, before.writes)
+  require identical(after.views, before.views.with_entry(view.epoch, view))
+  claim later.covers(sample, after)
+}
