@@ -43,12 +43,20 @@ pub fn Membership.renew(edit self, node: NodeId, asked_at: Duration, now: Durati
     }
   }
 
+  claim every member in @view.members { (old @view).members.has(member) }
+
   // One epoch never has two sets of members.
-  claim @view.epoch > old @view.epoch or identical(@view, old @view)
+  claim @view.epoch == old @view.epoch + 1 or identical(@view, old @view)
 
   // No lease is cut short, and the service waits at least as long as the node was promised.
   claim every other, expiry in old @expiries { @expiries[other] >= expiry }
   claim if result is :granted(_, until) and asked_at <= now { until <= @expiries[node] }
+
+  claim if result is :granted(view, until) {
+    identical(view, @view) and until == asked_at + @lease and @expiries[node] >= now + @lease
+  }
+
+  claim every other, expiry in old @expiries { other == node or @expiries[other] == expiry }
 
   // A member is always renewed and kept. A removed node gets nothing, and changes nothing.
   claim (result is :granted(_, _)) == (old @view).members.has(node)

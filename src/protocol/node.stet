@@ -156,7 +156,7 @@ pub fn Node.handle(edit self, take input: Input, now: Duration) -> List<Output> 
   outputs
 }
 
-spec fn serves_nobody(outputs: [Output]) -> Bool {
+pub spec fn serves_nobody(outputs: [Output]) -> Bool {
   every output in outputs {
     output is not :began(_, _) | :answer(_, :found(_)) | :answer(_, :outdated(_))
   }
