@@ -21,7 +21,7 @@ pub spec data Diary {
 }
 
 // The rules that a replica keeps by itself.
-pub spec fn Diary.is_sound(self, id: NodeId) -> Bool {
+pub spec fn Diary.is_sound(self, id: Int) -> Bool {
   opaque
   (every held in @holdings { @views.has(held.epoch) and @has_origin(held) })
     and (every early in @holdings {
