@@ -58,14 +58,16 @@ pub spec fn Diary.justifies(self, message: Message) -> Bool {
   }
 }
 
-// An author goes straight from the base to its write, and never holds a version between them.
+// An author goes straight from a readable base to its write, and never holds a version between
+// them.
 pub spec fn Diary.is_proper(self, stamp: Stamp, write: Write) -> Bool {
-  blank.stamp <= write.base < stamp
+  blank.stamp <= write.base
+    and @saw_readable(write.base)
     and (every held in @holdings { held.stamp <= write.base or held.stamp >= stamp })
     and match write.request.operation {
       :read => false
-      :write(_) => true
-      :update(_, expected) => expected == write.base
+      :write(_) => stamp.counter == write.base.counter + 2
+      :update(_, expected) => stamp.counter == write.base.counter + 1 and expected == write.base
     }
 }
 

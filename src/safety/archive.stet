@@ -1,5 +1,6 @@
-// Why Hermes is safe, for one record. An archive has every replica's diary and every view that the
-// service has made. The lemmas here need nothing else, so they know nothing of leases or queues.
+// An archive has every replica's diary of one record, and every view that the service has made.
+part argument
+
 import /src/protocol/diary { Diary, Holding, acknowledgment }
 import /src/protocol/membership { View }
 import /src/protocol/records { Answer, NodeId, Stamp, Version, blank }
