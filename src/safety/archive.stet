@@ -69,6 +69,8 @@ spec fn is_carried(views: [View], diaries: [Diary], stamp: Stamp, epoch: Int) ->
 
 pub spec fn Archive.new(first: View, node_count: Size) -> Archive {
   require first.epoch == 0, every node in first.members { node < node_count }
+  claim identical(result.views, [first]) and result.diaries.size == node_count
+  claim every diary in result.diaries { identical(diary, Diary {}) }
 
   Archive { views: [first], diaries: range_list(0, node_count).map(_ => Diary {}) }
 }

@@ -2,9 +2,15 @@
 // place. It may deliver anything that was ever sent, any number of times or never, and make
 // requests and ticks when it likes. A crash or a stall is a node that it leaves alone. What's
 // proved here holds for every such run, with any number of nodes.
+part rules
+
+import /src/protocol/diary { Diary }
 import /src/protocol/membership { Membership, Renewal, View }
-import /src/protocol/node { Input, Node, Output, serves_nobody }
-import /src/protocol/records { NodeId }
+import /src/protocol/node {
+  Input, Node, Output, diary_of, is_accounted_for, serves_nobody, stamp_of,
+}
+import /src/protocol/records { Answer, NodeId, Request, RequestId, Sample, Stamp, Version, blank }
+import ./archive { Archive, is_true_view, was_said }
 
 // A node, and all that it has put on the network or been sent by the service.
 data Machine {
@@ -17,7 +23,11 @@ data Machine {
 pub type Deployment {
   machines: List<Machine>,
   membership: Membership,
-  now: Duration = 0s,  // by the service's clock
+  now: Duration = 0s,            // by the service's clock
+  requests: List<Request> = [],  // by id
+  // The rules are proved for this record, which may be any, while others are in use.
+  sample: Sample,
+  archive: ProofOnly<Archive>,
 }
   claim @machines.size == @membership.expiries.size and @now >= 0s and @membership.lease >= 0s
   claim every id, machine in @machines { machine.node.id == id and machine.lead >= 0s }
@@ -38,6 +48,76 @@ pub type Deployment {
       if renewal is :granted(view, until) { is_covered(@membership, id, view, until, machine.lead) }
     }
   }
+  // The archive has the service's views and the nodes' diaries, and explains all that's been sent.
+  claim @archive.views.size == @membership.view.epoch + 1
+    and is_true_view(@archive.views, @membership.view)
+  claim @archive.diaries.size == @machines.size
+  claim every id, machine in @machines {
+    @archive.diaries.get(id) is some(diary)
+      and identical(diary, diary_of(machine.node.replicas, @sample))
+  }
+  claim every id, machine in @machines {
+    every epoch, view in machine.node.given.views {
+      view.epoch == epoch and is_true_view(@archive.views, view) and view.members.has(id)
+    }
+  }
+  claim every id, machine in @machines {
+    every renewal in machine.renewals {
+      if renewal is :granted(view, _) {
+        is_true_view(@archive.views, view) and view.members.has(id)
+      }
+    }
+  }
+  claim every machine in @machines {
+    every request in machine.node.given.requests { @requests.get(request.id) == request }
+  }
+  claim every machine in @machines {
+    every given in machine.node.given.messages {
+      given.0 != @sample or was_said(@archive.diaries, given.1)
+    }
+  }
+  claim every machine in @machines {
+    every output in machine.outputs {
+      is_explained(output, diary_of(machine.node.replicas, @sample), @requests, @sample)
+    }
+  }
+
+spec fn is_explained(output: Output, diary: Diary, requests: [Request], sample: Sample) -> Bool {
+  opaque
+  match output {
+    :send(_, about, message) => about != sample or diary.said.has(message)
+    :began(id, stamp) => requests.get(id) is some(request)
+      and (request.sample != sample or diary.began(request, stamp))
+    :answer(id, answer) => requests.get(id) is some(request)
+      and (request.sample != sample or answer == :refused or diary.gave(request, answer))
+    :renew(_) => true
+  }
+}
+
+proof fn outputs_stay_explained(
+  outputs: [Output],
+  earlier: Diary,
+  later: Diary,
+  asked: [Request],
+  requests: [Request],
+  sample: Sample,
+) {
+  require later.extends(earlier), asked.is_prefix_of(requests)
+  require every output in outputs { is_explained(output, earlier, asked, sample) }
+  claim every output in outputs { is_explained(output, later, requests, sample) }
+}
+
+proof fn outputs_are_explained(outputs: [Output], node: Node, requests: [Request], sample: Sample) {
+  require node.accounts_for(outputs)
+  require every request in node.given.requests { requests.get(request.id) == request }
+  claim every output in outputs {
+    is_explained(output, diary_of(node.replicas, sample), requests, sample)
+  }
+
+  claim every output in outputs {
+    if output is :renew(asked_at) { asked_at == node.given.now }
+  }
+}
 
 // True if a grant leaves out none of today's members, and ends before the service gives up on it.
 spec fn is_covered(
@@ -52,12 +132,17 @@ spec fn is_covered(
     and until <= expiry + lead
 }
 
-pub fn Deployment.new(node_count: Size, lease: Duration) -> Deployment {
+pub fn Deployment.new(node_count: Size, lease: Duration, take sample: Sample) -> Deployment {
   require lease >= 0s
 
   membership = Membership(node_count, lease)
   machines = List.filled_by(node_count, id => Machine { node: Node(id, membership.view, lease) })
-  Deployment { machines, membership }
+  Deployment {
+    archive: proof_only(Archive.new(membership.view, node_count)),
+    machines,
+    membership,
+    sample,
+  }
 }
 
 pub fn Deployment.wait(edit self, time: Duration) {
@@ -78,6 +163,13 @@ pub fn Deployment.renew(edit self, id: NodeId, asked_at: Duration) -> Renewal {
 
   renewal = @membership.renew(id, asked_at, @now)
   @machines[id].renewals.push(renewal)
+  @archive = proof_only(
+    if @membership.view.epoch < @archive.views.size {
+      @archive
+    } else {
+      @archive.with_view(@membership.view)
+    }
+  )
   renewal
 }
 
@@ -88,7 +180,38 @@ pub fn Deployment.deliver(edit self, id: NodeId, input: Input) -> List<Output> {
   // A node that has been removed serves nobody, whether or not it has heard.
   claim @membership.view.members.has(id) or serves_nobody(result)
 
+  if input is :request(request) { @requests.push(request) }
   outputs = @machines[id].node.handle(input, @now + @machines[id].lead)
+
+  spec node = @machines[id].node
+  spec diary = diary_of(node.replicas, @sample)
+  prove diary.extends(@archive.diaries[id]) and diary.is_sound(id)
+  prove node.given.covers(@sample, diary)
+  prove every request in node.given.requests { @requests.get(request.id) == request }
+  prove every given in node.given.messages {
+    given.0 != @sample or was_said(@archive.diaries, given.1)
+  }
+
+  prove every epoch, view in node.given.views {
+    view.epoch == epoch and is_true_view(@archive.views, view) and view.members.has(id)
+  }
+
+  proof outputs_are_explained(outputs, node, @requests, @sample)
+  prove every machine in old @machines {
+    every output in machine.outputs {
+      is_explained(output, diary_of(machine.node.replicas, @sample), @requests, @sample)
+    }
+  }
+
+  proof outputs_stay_explained(
+    @machines[id].outputs,
+    @archive.diaries[id],
+    diary,
+    old @requests,
+    @requests,
+    @sample,
+  )
+  @archive = proof_only(@archive.with_diary(id, diary))
   @machines[id].outputs.extend(outputs)
   outputs
 }
@@ -97,15 +220,12 @@ pub spec fn Deployment.may_deliver(self, id: NodeId, input: Input) -> Bool {
   match input {
     :renewal(renewal) => @machines.get(id) is some(machine)
       and any sent in machine.renewals { identical(sent, renewal) }
-    :request(_) | :message(_, _) | :tick => true
+    :request(request) => request.id == @requests.size
+    :message(sample, message) => any machine in @machines {
+      any output in machine.outputs {
+        output is :send(_, about, sent) and about == sample and sent == message
+      }
+    }
+    :tick => true
   }
-}
-
-// While a node's lease runs by its own clock, it's a member, and is in every node's view.
-pub proof fn leaseholders_are_in_every_view(world: Deployment, id: NodeId) {
-  require id < world.machines.size
-  require world.now + world.machines[id].lead < world.machines[id].node.lease_until
-
-  claim world.membership.view.members.has(id)
-  claim every machine in world.machines { machine.node.view.members.has(id) }
 }
