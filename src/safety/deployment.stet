@@ -10,7 +10,10 @@ import /src/protocol/node {
   Input, Node, Output, diary_of, is_accounted_for, serves_nobody, stamp_of,
 }
 import /src/protocol/records { Answer, NodeId, Request, RequestId, Sample, Stamp, Version, blank }
-import ./archive { Archive, is_true_view, was_said }
+import ./archive {
+  Archive, is_true_view, lost_updates_are_never_seen, lost_updates_have_rivals,
+  members_are_up_to_date, reads_are_real, updates_skip_nothing, was_said,
+}
 
 // A node, and all that it has put on the network or been sent by the service.
 data Machine {
@@ -48,6 +51,7 @@ pub type Deployment {
       if renewal is :granted(view, until) { is_covered(@membership, id, view, until, machine.lead) }
     }
   }
+  claim every id, request in @requests { request.id == id }
   // The archive has the service's views and the nodes' diaries, and explains all that's been sent.
   claim @archive.views.size == @membership.view.epoch + 1
     and is_true_view(@archive.views, @membership.view)
@@ -180,6 +184,15 @@ pub fn Deployment.deliver(edit self, id: NodeId, input: Input) -> List<Output> {
   // A node that has been removed serves nobody, whether or not it has heard.
   claim @membership.view.members.has(id) or serves_nobody(result)
 
+  // A read is no older than any answer so far, and a write that begins is newer.
+  claim every output in result {
+    every machine in old @machines {
+      every earlier in machine.outputs { @is_in_order(earlier, output) }
+    }
+  }
+
+  spec before = self
+
   if input is :request(request) { @requests.push(request) }
   outputs = @machines[id].node.handle(input, @now + @machines[id].lead)
 
@@ -213,6 +226,14 @@ pub fn Deployment.deliver(edit self, id: NodeId, input: Input) -> List<Output> {
   )
   @archive = proof_only(@archive.with_diary(id, diary))
   @machines[id].outputs.extend(outputs)
+  prove every output in outputs {
+    every machine in before.machines {
+      every earlier in machine.outputs { @is_in_order(earlier, output) }
+    }
+  } by {
+    new_output_is_in_order(before, self, id, machine.node.id, earlier, output)
+  }
+
   outputs
 }
 
