@@ -56,32 +56,47 @@ A script starts with `nodes N`. Each other line is `TIME NODE ACTION`, as in `15
 
 ## What's proved
 
-These hold for the real replica code, for one record on any number of replicas, however messages are
-lost, repeated or reordered, and whoever crashes or is removed (src/safety/promises.stet):
+These hold for the real nodes and the real membership service, with any number of nodes and records,
+however messages are lost, repeated or reordered, and whoever stalls, crashes or is removed. Start
+with src/safety/rules.stet. The numbers are those of the rules in NOTES.md.
 
-- A replica never answers from an invalidated copy.
-- While it's still a member, it never returns something older than a write or a read that has
-  already been answered.
-- Of the conditional updates based on one version, at most one succeeds, and no read returns a
-  version between the winner and the version that it was based on.
-- A read returns the blank record or what a client wrote, and never an update that lost.
+1. A replica never answers from an invalidated copy.
+2. A read never returns something older than a write or a read that has already been answered, and
+   a write that begins is newer than all of those.
+3. Of the conditional updates based on one version, at most one succeeds. That counts an update
+   that somebody read though its own client never got an answer.
+4. No read returns, and no successful write has, a version between a successful update and the
+   version that it was based on.
+5. A read returns the blank record or what a client asked to write to that record, and never a
+   version that was reported lost. An update is only reported lost once a newer write has begun.
+6. While a node's lease runs, it's a member and is in every node's view. A node that has been
+   removed neither reads nor begins a write.
 
-It's also proved that a node neither reads nor begins a write without a lease, and that the
-membership service removes a member only when the time that it promised has run out.
+It's also proved that each answer suits the request that it names, that each replica gets only its
+own record's messages, and that a node's view only moves forward and reaches all its replicas.
+
+The proofs stop at `Node.handle` and `Membership.renew`. They assume that whatever calls those gives
+each request a new id, delivers only what was sent, and takes a renewal only to the node that it's
+for. Rules 2 and 6 also need clocks that start together, with no node's running slower than the
+service's, which is what `freeze` breaks. The proofs say nothing of a call that panics.
 
 ## What's only tested
 
-- That the parts fit together: a node gives each message to the right record and each answer to the
-  right client, and its lease has run out by its own clock when it's removed. That assumes that
-  clocks run at the same rate.
-- That writes finish, and that the survivors end up agreeing.
-- That the cluster behaves as a single record would, counting plain writes that were overwritten
-  before anyone could read them. Short histories are searched for an order that explains them.
-- The simulator, the checker, the script reader and the report.
+- That the simulator meets those assumptions.
+- Rule 7: that writes finish, that the survivors end up agreeing, and that they answer every request.
+- That no request is carried out or answered twice, and that a refused one had no effect.
+- That each record behaves as a single copy would. Histories of 300 requests are searched for an
+  order that explains them, in which each lost update needs a rival that overlaps it.
+- The checker, the workload, the script reader and the report.
+
+Each run also checks its own history against all seven rules, and test/run.sh does so for 2,500
+seeds. slow/planted-bugs.py, which the gate doesn't run, confirms that those sweeps notice four
+planted bugs, two of them about epochs. A sweep with the default options is too gentle for those two.
 
 ## Where things are
 
 - src/protocol has the rules that the nodes and the membership service follow. Start with
-  replica.stet.
+  replica.stet. diary.stet and accounts.stet record what they do, for the proofs alone.
 - src/simulation has the network and the simulator, and src/checker.stet judges their history.
-- src/safety has the proof, which the program doesn't run.
+- src/safety has the rest of the proof. deployment.stet puts the real nodes under an adversary,
+  argument.stet says why the protocol is safe, and rules.stet has what clients can rely on.
