@@ -70,7 +70,7 @@ with src/safety/rules.stet. The numbers are those of the rules in NOTES.md.
 5. A read returns the blank record or what a client asked to write to that record, and never a
    version that was reported lost. An update is only reported lost once a newer write has begun.
 6. While a node's lease runs, it's a member and is in every node's view. A node that has been
-   removed neither reads nor begins a write.
+   removed neither reads nor begins a write, and one with a lease refuses nobody.
 
 It's also proved that each answer suits the request that it names, that each replica gets only its
 own record's messages, and that a node's view only moves forward and reaches all its replicas.

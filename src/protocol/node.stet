@@ -68,10 +68,20 @@ pub fn Node.has_only_valid_copies(self) -> Bool { @timeouts.is_empty() }
 
 // `now` is the time by this node's own clock.
 pub fn Node.handle(edit self, take input: Input, now: Duration) -> List<Output> {
-  // Without a lease, a node neither answers from its copies nor begins a write.
-  claim if now >= @lease_until or @is_removed { serves_nobody(result) }
+  // Without a lease, a node neither answers from its copies nor begins a write. With one, it
+  // refuses nobody.
+  claim if now >= @lease_until or @is_removed {
+    serves_nobody(result)
+  } else {
+    refuses_nobody(result)
+  }
 
-  // Only a grant extends the lease, and no further than it says.
+  // A node counts itself removed only when the service says so.
+  claim @is_removed == (old @is_removed or input is :renewal(:removed))
+
+  // Only a grant changes the lease, and extends it just as far as it says.
+  claim if input is :renewal(:granted(_, until)) and not @is_removed { @lease_until >= until }
+  claim @lease_until >= old @lease_until
   claim @lease_until == old @lease_until
     or (input is :renewal(:granted(_, until)) and @lease_until == until)
 
@@ -133,7 +143,7 @@ pub fn Node.handle(edit self, take input: Input, now: Duration) -> List<Output> 
 
         for sample in @timeouts.keys() {
           invariant @accounts_for(outputs)
-          invariant @has_lease(now) or serves_nobody(outputs)
+          invariant refuses_nobody(outputs) and (@has_lease(now) or serves_nobody(outputs))
 
           @replay(sample, now, edit outputs)
         }
@@ -145,7 +155,7 @@ pub fn Node.handle(edit self, take input: Input, now: Duration) -> List<Output> 
       overdue = @timeouts.filter((_, timeout) => timeout.due <= now)
       for sample, _ in overdue {
         invariant @accounts_for(outputs)
-        invariant @has_lease(now) or serves_nobody(outputs)
+        invariant refuses_nobody(outputs) and (@has_lease(now) or serves_nobody(outputs))
 
         @replay(sample, now, edit outputs)
       }
@@ -160,6 +170,10 @@ pub spec fn serves_nobody(outputs: [Output]) -> Bool {
   every output in outputs {
     output is not :began(_, _) | :answer(_, :found(_)) | :answer(_, :outdated(_))
   }
+}
+
+spec fn refuses_nobody(outputs: [Output]) -> Bool {
+  every output in outputs { output is not :answer(_, :refused) }
 }
 
 fn Node.has_lease(self, now: Duration) -> Bool { now < @lease_until and not @is_removed }
@@ -201,6 +215,7 @@ fn broadcast(replica: Replica, sample: Str, take message: Message) -> Output {
 fn Node.replay(edit self, sample: Str, now: Duration, edit outputs: List<Output>) {
   claim if (old self).accounts_for(old outputs) { @accounts_for(outputs) }
   claim if not @has_lease(now) and serves_nobody(old outputs) { serves_nobody(outputs) }
+  claim if refuses_nobody(old outputs) { refuses_nobody(outputs) }
 
   edit diarist = @diarist(sample)
   invalidation = diarist.replay() else panic("only a copy that isn't valid has a timeout")
@@ -214,6 +229,7 @@ fn Node.replay(edit self, sample: Str, now: Duration, edit outputs: List<Output>
 fn Node.advance(edit self, sample: Str, now: Duration, edit outputs: List<Output>) {
   claim if (old self).accounts_for(old outputs) { @accounts_for(outputs) }
   claim if not @has_lease(now) and serves_nobody(old outputs) { serves_nobody(outputs) }
+  claim if refuses_nobody(old outputs) { refuses_nobody(outputs) }
 
   loop {
     @finish_write(sample, edit outputs)
@@ -226,6 +242,7 @@ fn Node.advance(edit self, sample: Str, now: Duration, edit outputs: List<Output
 fn Node.finish_write(edit self, sample: Str, edit outputs: List<Output>) {
   claim if (old self).accounts_for(old outputs) { @accounts_for(outputs) }
   claim if serves_nobody(old outputs) { serves_nobody(outputs) }
+  claim if refuses_nobody(old outputs) { refuses_nobody(outputs) }
 
   edit diarist = @diarist(sample)
 
@@ -245,6 +262,7 @@ fn Node.finish_write(edit self, sample: Str, edit outputs: List<Output>) {
 // Serves the record's oldest request. Returns false if there's none, or if it has to keep waiting.
 fn Node.serve_next(edit self, sample: Str, edit outputs: List<Output>) -> Bool {
   claim if (old self).accounts_for(old outputs) { @accounts_for(outputs) }
+  claim if refuses_nobody(old outputs) { refuses_nobody(outputs) }
 
   request = @waiting.get(sample)?.first() else return false
   prove request.sample == sample and @given.requests.has(request)
