@@ -72,6 +72,18 @@ test "a new view starts a replay at once" {
     == [:send([2], "oat", from(1, :invalidate(by_n0), 1))]
 }
 
+test "a new view reaches every record, and a late grant doesn't bring back the old one" {
+  var writer = node(0)
+  _ = writer.handle(ask(1, :read), 0ms)
+  for view in [View { epoch: 1, members: Set.of([0, 1]) }, View.first(3)] {
+    _ = writer.handle(:renewal(:granted(view, 105ms)), 6ms)
+  }
+
+  sample = each("oat", "rye")  // One had a replica before the change, and the other didn't.
+  expect writer.handle(ask(2, :write("freezer"), sample), 7ms)
+    == [:began(2, by_n0.stamp), :send([1], sample, from(0, :invalidate(by_n0), 1))]
+}
+
 test "the last member finishes a write alone" {
   var last = Node(0, View.first(1), 100ms)
   expect last.handle(ask(1, :write("freezer")), 0ms).has(:answer(1, :written(by_n0.stamp)))
