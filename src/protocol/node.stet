@@ -312,11 +312,7 @@ fn Node.refuse_waiting(edit self, edit outputs: List<Output>) {
   for _, queue in @waiting {
     invariant if @accounts_for(old outputs) { @accounts_for(outputs) }
 
-    for request in queue {
-      invariant if @accounts_for(old outputs) { @accounts_for(outputs) }
-
-      outputs.push(:answer(request.id, :refused))
-    }
+    for request in queue { outputs.push(:answer(request.id, :refused)) }
   }
 
   @waiting.clear()

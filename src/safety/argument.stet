@@ -44,6 +44,8 @@ proof fn validations_only_rise(
 
   every_member_held(archive, early, first)
   every_member_held(archive, late, second)
+
+  // The later validator was a member in the earlier epoch too, and its version never goes back.
   prove early.epoch >= late.epoch or is_member(archive.views, late.sender, early.epoch)
 }
 
@@ -60,7 +62,6 @@ proof fn nothing_is_skipped(
   claim other <= archive.diaries[stamp.author].writes[stamp].base or other >= stamp
 
   validations_only_rise(archive, validation, stamp, rival, other)
-  every_member_held(archive, validation, stamp)
   every_member_held(archive, rival, other)
   prove archive.diaries[stamp.author].is_proper(stamp, archive.diaries[stamp.author].writes[stamp])
   if rival.epoch <= validation.epoch {
@@ -105,7 +106,6 @@ pub proof fn members_are_up_to_date(
   claim if answer.reached() is some(stamp) { stamp <= held }
 
   diary = archive.diaries[id]
-  prove diary.backs(answer)
   prove every message in diary.said + diary.heard {
     if message.body is :validate(stamp) { stamp <= held }
   } by {
@@ -117,8 +117,6 @@ pub proof fn members_are_up_to_date(
 pub proof fn reads_are_real(archive: Archive, id: NodeId, version: Version) {
   require id < archive.diaries.size, archive.diaries[id].answers.has(:found(version))
   claim is_real(archive.diaries, version)
-
-  prove archive.diaries[id].backs(:found(version))
 }
 
 // No answer shows the record to have reached an update that lost, whether before or after.
@@ -135,7 +133,6 @@ pub proof fn lost_updates_are_never_seen(
 
   own = archive.diaries[author]
   prove own.backs(:lost(lost)) and archive.diaries[id].backs(answer)
-  prove lost.author == author and lost != blank.stamp
   prove every message in archive.diaries[id].said + archive.diaries[id].heard {
     message.body != :validate(lost)
   } by {
@@ -168,7 +165,6 @@ pub proof fn updates_skip_nothing(
   write = archive.diaries[update.author].writes[update]
   prove archive.diaries[update.author].is_proper(update, write)
   prove archive.diaries[first].backs(success) and archive.diaries[second].backs(other)
-  prove archive.diaries[first].saw_readable(update)
   if other.reached() is some(stamp) and write.base < stamp < update {
     if archive.diaries[second].saw_readable(stamp) {
       validation = validation_of(archive, first, update)
@@ -176,7 +172,6 @@ pub proof fn updates_skip_nothing(
     } else {
       // Its author stepped over the update's base, so that can only have been validated without it.
       prove archive.diaries[second].is_proper(stamp, archive.diaries[second].writes[stamp])
-      prove archive.diaries[second].writes[stamp].base < write.base
       validation = validation_of(archive, update.author, write.base)
       overtaken_while_a_member(archive, second, stamp, validation, write.base)
       every_member_held(archive, validation, write.base)
