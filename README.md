@@ -77,8 +77,8 @@ own record's messages, and that a node's view only moves forward and reaches all
 
 The proofs stop at `Node.handle` and `Membership.renew`. They assume that whatever calls those gives
 each request a new id, delivers only what was sent, and takes a renewal only to the node that it's
-for. Rules 2 and 6 also need clocks that start together, with no node's running slower than the
-service's, which is what `freeze` breaks. The proofs say nothing of a call that panics.
+for. They also assume that the clocks start together, and that no node's runs slower than the
+service's, which is what `freeze` breaks. They say nothing of a call that panics.
 
 ## What's only tested
 

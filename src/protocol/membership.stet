@@ -52,6 +52,7 @@ pub fn Membership.renew(edit self, node: NodeId, asked_at: Duration, now: Durati
   claim every other, expiry in old @expiries { @expiries[other] >= expiry }
   claim if result is :granted(_, until) and asked_at <= now { until <= @expiries[node] }
 
+  // A grant has the latest view, lasts a full lease by each clock, and extends no other node's.
   claim if result is :granted(view, until) {
     identical(view, @view) and until == asked_at + @lease and @expiries[node] >= now + @lease
   }

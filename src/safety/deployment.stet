@@ -86,6 +86,7 @@ pub type Deployment {
     }
   }
 
+// True if the output is about another record, or the diary has it for the request that it names.
 spec fn is_explained(output: Output, diary: Diary, requests: [Request], sample: Sample) -> Bool {
   opaque
   match output {
@@ -177,6 +178,21 @@ pub fn Deployment.renew(edit self, id: NodeId, asked_at: Duration) -> Renewal {
   renewal
 }
 
+// All that's assumed of the network and the clients. A message may even go to the wrong node.
+pub spec fn Deployment.may_deliver(self, id: NodeId, input: Input) -> Bool {
+  match input {
+    :renewal(renewal) => @machines.get(id) is some(machine)
+      and any sent in machine.renewals { identical(sent, renewal) }
+    :request(request) => request.id == @requests.size
+    :message(sample, message) => any machine in @machines {
+      any output in machine.outputs {
+        output is :send(_, about, sent) and about == sample and sent == message
+      }
+    }
+    :tick => true
+  }
+}
+
 pub fn Deployment.deliver(edit self, id: NodeId, input: Input) -> List<Output> {
   require id < @machines.size
   proved require @may_deliver(id, input)
@@ -196,6 +212,7 @@ pub fn Deployment.deliver(edit self, id: NodeId, input: Input) -> List<Output> {
   if input is :request(request) { @requests.push(request) }
   outputs = @machines[id].node.handle(input, @now + @machines[id].lead)
 
+  // The node's new diary of the record can take the place of its old one in the archive.
   spec node = @machines[id].node
   spec diary = diary_of(node.replicas, @sample)
   prove diary.extends(@archive.diaries[id]) and diary.is_sound(id)
@@ -235,18 +252,4 @@ pub fn Deployment.deliver(edit self, id: NodeId, input: Input) -> List<Output> {
   }
 
   outputs
-}
-
-pub spec fn Deployment.may_deliver(self, id: NodeId, input: Input) -> Bool {
-  match input {
-    :renewal(renewal) => @machines.get(id) is some(machine)
-      and any sent in machine.renewals { identical(sent, renewal) }
-    :request(request) => request.id == @requests.size
-    :message(sample, message) => any machine in @machines {
-      any output in machine.outputs {
-        output is :send(_, about, sent) and about == sample and sent == message
-      }
-    }
-    :tick => true
-  }
 }
