@@ -1,3 +1,4 @@
+import random
 import /src/protocol/records { Answer, Version }
 import ./network { Conditions }
 import ./scenario { Step }
@@ -72,4 +73,41 @@ test "a run ends even if every node crashes or every packet is lost" {
 
   silent = Scenario { node_count: 3, steps: [writes(0ms)], conditions: Conditions { loss: 100 } }
   expect not run(silent).survivors[0].copies["oat"].is_valid
+}
+
+fn any_step(edit rng: random.Rng) -> Step {
+  (at, node, length) = (rng.below(200) * 1ms, rng.below(3), rng.below(200) * 1ms)
+  actions: List<Action> = [
+    :ask("oat", :read),
+    :ask("oat", :write("freezer")),
+    :update_newest("oat", "bench"),
+    :suffer(:crash),
+    :suffer(:stall(length)),
+    :suffer(:freeze(length)),
+    :suffer(:isolate(length)),
+    :suffer(:cut((node + 1) % 3, length)),
+  ]
+
+  Step { at, node, action: actions[rng.below(actions.size)] }
+}
+
+// Everything but the packets, of which a few harmless ones may still be on their way.
+fn outcome(history: History) -> (List<Entry>, List<(NodeId, FinalCopy)>) {
+  entries = history.entries.filter(entry => entry.event is not :sent(_, _, _) | :received(_, _))
+  (entries, history.survivors.map(survivor => (survivor.node, survivor.copy_of("oat"))))
+}
+
+// These networks lose nothing and are much quicker than a lease, so only a step can cost a member.
+test "nothing more would have happened if a run had gone on" (seed: Int) {
+  var rng = random.new(seed)
+  for _ in 0..20 {
+    var steps = List<Step>()
+    for _ in 0..rng.between(1, 6) { steps.push(any_step(edit rng)) }
+    conditions = Conditions { max_delay: if rng.chance(0.5) { 1ms } else { 20ms }, duplicates: 10 }
+    scenario = Scenario { node_count: 3, steps, conditions, network_seed: seed }
+
+    var longer = run(Scenario { ..scenario, steps: steps + [suffers(1s, 0, :isolate(0s))] })
+    longer.entries.retain(entry => (entry.at, entry.event) != (1s, :suffered(:isolate(0s))))
+    expect outcome(run(scenario)) == outcome(longer)
+  }
 }
