@@ -34,8 +34,9 @@
   a node that's removed because of a `freeze` fails it, even if no client asks that node anything.
 - A script's lines may be in any order. Those with equal times run in the order written, after any
   packets that arrive at that time.
-- A run ends when the survivors have settled. If they haven't, and no client has had an answer for
-  10s plus ten times the lease and the longest delay, it gives up. An unreadable copy then fails
-  rule 7's check.
+- A run ends when every fault is over and the nodes have settled: each member has renewed its lease
+  since then, knows the latest membership and has only valid copies, and each other node has crashed
+  or knows that it's out. If they haven't, and no client has had an answer for 10s plus ten times the
+  lease and the longest delay, it gives up. An unreadable copy then fails rule 7's check.
 - A run takes time in proportion to the time that it simulates, and keeps its whole history in
   memory, which is about 750 bytes for each request with the default options.

@@ -37,7 +37,7 @@ type Simulator {
   entries: List<Entry> = [],
 }
 
-// Takes every step, and then runs on until the survivors have settled or stop making progress.
+// Takes every step, and then runs on until the nodes have settled or stop making progress.
 pub fn run(scenario: Scenario) -> History {
   var simulator = Simulator(scenario)
   for step in scenario.steps.sorted_by(step => step.at) {
@@ -50,7 +50,7 @@ pub fn run(scenario: Scenario) -> History {
   simulator.run_until(quiet_at)
 
   patience = 10s + (scenario.lease + max_delay) * 10
-  while not simulator.is_settled()
+  while not simulator.is_settled(quiet_at)
       and simulator.now < max(quiet_at, simulator.last_answer_at) + patience {
     simulator.run_until(simulator.now + tick_interval)
   }
@@ -212,13 +212,26 @@ fn Simulator.carry_out(edit self, id: NodeId, take output: Output) {
   }
 }
 
-// True if the crashed nodes have been removed and the other members have finished every write, or
-// if no member is left to do so.
-fn Simulator.is_settled(self) -> Bool {
-  members = @membership.view.members
-  members.all(id => @machines[id].status == :crashed) or members.all(id => {
-    @machines[id].status == :running and @machines[id].node.has_only_valid_copies()
-  })
+// True if no more can come of the scenario's steps, which were all over by `quiet_at`.
+fn Simulator.is_settled(self, quiet_at: Duration) -> Bool {
+  @machines.all(machine => @has_settled(machine, quiet_at))
+}
+
+fn Simulator.has_settled(self, machine: Machine, quiet_at: Duration) -> Bool {
+  node = machine.node
+  view = @membership.view
+  if not view.members.has(node.id) { return machine.status == :crashed or node.is_removed }
+
+  // A crashed member is yet to be removed, unless no other is left to prompt that.
+  if machine.status == :crashed {
+    return view.members.all(id => @machines[id].status == :crashed)
+  }
+
+  // A fault that's over can still cost a member its place, until the service has heard from it.
+  is_renewed = @membership.expiries[node.id] >= quiet_at + @membership.lease
+
+  // In an old view, it would still accept a removed node's last invalidation.
+  is_renewed and node.view.epoch == view.epoch and node.has_only_valid_copies()
 }
 
 fn Simulator.survivors(self) -> List<Survivor> {
