@@ -1,4 +1,5 @@
 // The proofs are only worth having if the adversary can make real runs.
+import random
 import /src/protocol/records { Operation }
 
 fn Deployment.ask(edit self, id: NodeId, operation: Operation) -> List<Output> {
@@ -40,4 +41,86 @@ test "a write waits for a silent node to be removed, which then refuses to read"
   expect world.settle(replays, [0, 1]) == [:written(version.stamp)]
   expect world.ask(1, :read) == [:answer(1, :found(version))]
   expect world.ask(2, :read) == [:answer(2, :refused)]
+}
+
+// Half the time this is one of the latest, or no write would get far.
+fn pick(edit rng: random.Rng, size: Size) -> Int? {
+  if size == 0 { return none }
+  size - 1 - rng.below(if rng.chance(0.5) { min(size, 3) } else { size })
+}
+
+// Makes one of the adversary's moves, which may deliver anything that was ever sent, to any node.
+fn Deployment.meddle(edit self, id: NodeId, edit rng: random.Rng) {
+  match rng.below(20) {
+    0..=1 => {
+      held = @machines[id].node.replicas.get("oat")?.replica.held else blank
+      location = "rack-{@requests.size}"
+      operations: List<Operation> = [:read, :write(location), :update(location, held.stamp)]
+      _ = @ask(id, operations[rng.below(operations.size)])
+    }
+    2 => @wait(rng.below(20) * 1ms)
+    3 => @hurry(id, rng.below(20) * 1ms)
+    4..=5 => _ = @deliver(id, :tick)
+    6..=8 => {
+      renewal = @machines[id].renewals[pick(edit rng, @machines[id].renewals.size) else return]
+      _ = @deliver(id, :renewal(renewal))
+    }
+    else => match @machines[id].outputs[pick(edit rng, @machines[id].outputs.size) else return] {
+      :renew(asked_at) => _ = @renew(id, asked_at)
+      :send(_, sample, message) =>
+        _ = @deliver(rng.below(@machines.size), :message(sample, message))
+      :began(_, _) | :answer(_, _) => {}
+    }
+  }
+}
+
+// Gives these nodes a perfect network for long enough to remove the others and replay their writes.
+fn Deployment.recover(edit self, running: [NodeId]) {
+  for _ in 0..20 {
+    @wait(10ms)
+    for id in running {
+      var outputs = @deliver(id, :tick)
+      if outputs.first() is some(:renew(asked_at)) {
+        renewal = @renew(id, asked_at)
+        outputs.append(@deliver(id, :renewal(renewal)))
+      }
+
+      _ = @settle(outputs, running)
+    }
+  }
+}
+
+// The proofs would allow a node that panics, stays stuck, or serves a request twice.
+test "whatever the adversary did, the survivors recover and serve each request once" (seed: Int) {
+  var rng = random.new(seed), world = Deployment(4, 100ms, "oat")
+  var asked_of = Map<RequestId, NodeId>()
+  for _ in 0..400 {
+    id = rng.below(4)
+    world.meddle(id, edit rng)
+    if world.requests.size > asked_of.size { asked_of[asked_of.size] = id }
+  }
+
+  var running = world.membership.view.members.keys()
+  rng.shuffle(edit running)
+  running.truncate(rng.between(1, running.size))
+  world.recover(running)
+
+  var begun = Set<RequestId>(), answered = Set<RequestId>(), refused = Set<RequestId>()
+  for output in world.machines.flat_map(machine => machine.outputs) {
+    if output is :began(id, _) { expect begun.add(id) }
+    if output is :answer(id, _) { expect answered.add(id) }
+    if output is :answer(id, :refused) { refused.add(id) }
+  }
+
+  expect not begun.has_any(refused)
+
+  var versions = Set<Version>()
+  for id in world.membership.view.members.keys() {
+    expect running.has(id) and asked_of.all((request, node) => node != id or answered.has(request))
+    [:answer(_, :found(version))] =
+      world.ask(id, :read) else panic("a survivor should read at once")
+    versions.add(version)
+  }
+
+  expect versions.size == 1
 }
