@@ -61,6 +61,16 @@ pub spec fn Node.accounts_for(self, outputs: [Output]) -> Bool {
   every output in outputs { is_accounted_for(output, @replicas, @given) }
 }
 
+// True if each write that a replica has begun since the latest input came is among the outputs.
+spec fn Node.announces_writes(self, outputs: [Output]) -> Bool {
+  every sample, diarist in @replicas {
+    every stamp, write in diarist.diary.writes {
+      diary_of(@given.start, sample).writes.has(stamp)
+        or outputs.has(:began(write.request.id, stamp))
+    }
+  }
+}
+
 pub spec fn is_accounted_for(output: Output, replicas: Map<Sample, Diarist>, given: Given) -> Bool {
   opaque
   match output {

@@ -96,6 +96,10 @@ pub fn Node.handle(edit self, take input: Input, now: Duration) -> List<Output> 
 
   // Each output is one that the right replica decided on, for the right request.
   claim @accounts_for(result)
+
+  // No write begins in secret, so what's claimed of `:began` holds of every write.
+  claim @announces_writes(result)
+
   spec noted = (old @given).after(old input, now, old @replicas)
   claim identical(@given, if @view.epoch > old @view.epoch { noted.entering(@view) } else { noted })
 
@@ -142,7 +146,7 @@ pub fn Node.handle(edit self, take input: Input, now: Duration) -> List<Output> 
         }
 
         for sample in @timeouts.keys() {
-          invariant @accounts_for(outputs)
+          invariant @accounts_for(outputs) and @announces_writes(outputs)
           invariant refuses_nobody(outputs) and (@has_lease(now) or serves_nobody(outputs))
 
           @replay(sample, now, edit outputs)
@@ -154,7 +158,7 @@ pub fn Node.handle(edit self, take input: Input, now: Duration) -> List<Output> 
       outputs.push(:renew(now))
       overdue = @timeouts.filter((_, timeout) => timeout.due <= now)
       for sample, _ in overdue {
-        invariant @accounts_for(outputs)
+        invariant @accounts_for(outputs) and @announces_writes(outputs)
         invariant refuses_nobody(outputs) and (@has_lease(now) or serves_nobody(outputs))
 
         @replay(sample, now, edit outputs)
@@ -214,6 +218,7 @@ fn broadcast(replica: Replica, sample: Str, take message: Message) -> Output {
 
 fn Node.replay(edit self, sample: Str, now: Duration, edit outputs: List<Output>) {
   claim if (old self).accounts_for(old outputs) { @accounts_for(outputs) }
+  claim if (old self).announces_writes(old outputs) { @announces_writes(outputs) }
   claim if not @has_lease(now) and serves_nobody(old outputs) { serves_nobody(outputs) }
   claim if refuses_nobody(old outputs) { refuses_nobody(outputs) }
 
@@ -228,6 +233,7 @@ fn Node.replay(edit self, sample: Str, now: Duration, edit outputs: List<Output>
 // Does all that can be done for a record until another input comes.
 fn Node.advance(edit self, sample: Str, now: Duration, edit outputs: List<Output>) {
   claim if (old self).accounts_for(old outputs) { @accounts_for(outputs) }
+  claim if (old self).announces_writes(old outputs) { @announces_writes(outputs) }
   claim if not @has_lease(now) and serves_nobody(old outputs) { serves_nobody(outputs) }
   claim if refuses_nobody(old outputs) { refuses_nobody(outputs) }
 
@@ -241,6 +247,7 @@ fn Node.advance(edit self, sample: Str, now: Duration, edit outputs: List<Output
 
 fn Node.finish_write(edit self, sample: Str, edit outputs: List<Output>) {
   claim if (old self).accounts_for(old outputs) { @accounts_for(outputs) }
+  claim if (old self).announces_writes(old outputs) { @announces_writes(outputs) }
   claim if serves_nobody(old outputs) { serves_nobody(outputs) }
   claim if refuses_nobody(old outputs) { refuses_nobody(outputs) }
 
@@ -262,6 +269,7 @@ fn Node.finish_write(edit self, sample: Str, edit outputs: List<Output>) {
 // Serves the record's oldest request. Returns false if there's none, or if it has to keep waiting.
 fn Node.serve_next(edit self, sample: Str, edit outputs: List<Output>) -> Bool {
   claim if (old self).accounts_for(old outputs) { @accounts_for(outputs) }
+  claim if (old self).announces_writes(old outputs) { @announces_writes(outputs) }
   claim if refuses_nobody(old outputs) { refuses_nobody(outputs) }
 
   request = @waiting.get(sample)?.first() else return false
@@ -307,6 +315,7 @@ fn Node.update_timeout(edit self, sample: Str, now: Duration) {
 // A write that has begun isn't refused, since it may still take effect.
 fn Node.refuse_waiting(edit self, edit outputs: List<Output>) {
   claim if (old self).accounts_for(old outputs) { @accounts_for(outputs) }
+  claim if (old self).announces_writes(old outputs) { @announces_writes(outputs) }
   claim if serves_nobody(old outputs) { serves_nobody(outputs) }
 
   for _, queue in @waiting {
