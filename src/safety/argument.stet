@@ -63,6 +63,8 @@ proof fn nothing_is_skipped(
 
   validations_only_rise(archive, validation, stamp, rival, other)
   every_member_held(archive, rival, other)
+
+  // The author went straight from the base to its write, so it never held a version between them.
   prove archive.diaries[stamp.author].is_proper(stamp, archive.diaries[stamp.author].writes[stamp])
   if rival.epoch <= validation.epoch {
     held = Holding { epoch: validation.epoch, stamp }
