@@ -13,6 +13,17 @@
   shrinks: a crashed node never restarts, and a removed node stays out.
 - **Who decides the membership?** One service that never fails, though its messages can be lost or
   late. A real deployment would replicate it by consensus.
+- **Should a run with no survivors pass?** It does, since rule 7 then has nobody to check. `--crashes`
+  leaves a node uncrashed, but lost or late packets can get that one removed: `--loss 80` leaves no
+  survivors in 14% of seeds. The alternatives are to fail such a run, or to count it separately.
+- **Should a run that gives up count as a failure?** If a copy is still unreadable it does, and it
+  looks just like a protocol that's stuck. `--loss 95 --lease 1s` fails 7% of seeds that way, and all
+  of them pass given longer. The alternative is a third verdict, such as "gave up".
+- **Should a script be able to make a fault permanent?** Only a crash is. A run lasts until every
+  fault is over, and simulates each renewal on the way, so `isolate 24h` takes about 10 seconds with
+  five nodes and `isolate 1y` would take an hour. The alternative is a length such as `forever`.
+- **Should the default sweep be harsher?** It has no cuts or rivals, so that old seeds keep their
+  scenarios. That makes it weak evidence about epochs. The last sweep in test/run.sh is much stronger.
 
 ## Rules that must always hold
 1. A replica never answers from an invalidated copy.
@@ -34,9 +45,11 @@
   a node that's removed because of a `freeze` fails it, even if no client asks that node anything.
 - A script's lines may be in any order. Those with equal times run in the order written, after any
   packets that arrive at that time.
+- A packet that's already on its way still arrives if its link goes down or its sender crashes.
 - A run ends when every fault is over and the nodes have settled: each member has renewed its lease
   since then, knows the latest membership and has only valid copies, and each other node has crashed
   or knows that it's out. If they haven't, and no client has had an answer for 10s plus ten times the
   lease and the longest delay, it gives up. An unreadable copy then fails rule 7's check.
 - A run takes time in proportion to the time that it simulates, and keeps its whole history in
-  memory, which is about 750 bytes for each request with the default options.
+  memory, which is about 750 bytes for each request with the default options. That includes every
+  repeated invalidation, so 5,000 writes that wait out a lease of 10s take about 800 MB.

@@ -39,8 +39,9 @@ The first run's report includes these lines:
 
 ## Scripts
 
-A script starts with `nodes N`. Each other line is `TIME NODE ACTION`, as in `15ms n0 read oat`, and
-`#` starts a comment. Packets take 1ms, and leases last 100ms.
+A script starts with `nodes N`. Each other line is `TIME NODE ACTION`, as in `15ms n0 read oat`. A
+word that begins with `#` starts a comment, so `shelf#2` is a name. Packets take 1ms, and leases last
+100ms.
 
 | Action | What happens |
 |-|-|
@@ -78,20 +79,24 @@ own record's messages, and that a node's view only moves forward and reaches all
 The proofs stop at `Node.handle` and `Membership.renew`. They assume that whatever calls those gives
 each request a new id, delivers only what was sent, and takes a renewal only to the node that it's
 for. They also assume that the clocks start together, and that no node's runs slower than the
-service's, which is what `freeze` breaks. They say nothing of a call that panics.
+service's, which is what `freeze` breaks. They don't rule out a node that panics, or one that never
+answers.
 
 ## What's only tested
 
 - That the simulator meets those assumptions.
 - Rule 7: that writes finish, that the survivors end up agreeing, and that they answer every request.
 - That no request is carried out or answered twice, and that a refused one had no effect.
+- That no node panics. This and the two points above are also tried with packets that come very late, many
+  times, or to the wrong node.
 - That each record behaves as a single copy would. Histories of 300 requests are searched for an
   order that explains them, in which each lost update needs a rival that overlaps it.
 - The checker, the workload, the script reader and the report.
 
 Each run also checks its own history against all seven rules, and test/run.sh does so for 2,500
 seeds. slow/planted-bugs.py, which the gate doesn't run, confirms that those sweeps notice four
-planted bugs, two of them about epochs. A sweep with the default options is too gentle for those two.
+planted bugs, two of them about epochs. A sweep with the default options rarely notices those two,
+and no sweep has noticed a replica that accepts messages from a newer epoch, which the proofs refuse.
 
 ## Where things are
 
