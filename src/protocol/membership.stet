@@ -1,5 +1,5 @@
 // The membership service. It hands out leases, which are permissions to serve clients for a while,
-// and removes the members whose leases have expired.
+// admits newcomers, and removes the members whose leases have expired.
 import ./records { NodeId }
 
 // The members at one time. Each change of membership starts a new epoch.
@@ -19,37 +19,48 @@ pub type Renewal = granted(View, until: Duration) | removed
 pub type Membership {
   pub readonly view: View,
   pub readonly lease: Duration,
-  pub readonly expiries: List<Duration>,  // for each node, by the service's clock
+  // For each node that has ever been a member, by the service's clock.
+  pub readonly expiries: Map<NodeId, Duration>,
 }
+  claim every member in @view.members { @expiries.has(member) }
 
-// Every node starts with a lease.
+// Every original node starts with a lease.
 pub fn Membership.new(node_count: Size, lease: Duration) -> Membership {
-  Membership { view: View.first(node_count), lease, expiries: List.filled(node_count, lease) }
+  var expiries = Map<NodeId, Duration>()
+  for node in 0..node_count { expiries[node] = lease }
+  Membership { view: View.first(node_count), lease, expiries }
 }
 
-// Extends a member's lease, and removes those that have expired. Removing them only here means that
-// the cluster always keeps a member that was recently heard from.
+// Admits a node that has never been a member, or extends a member's lease. If that member has
+// caught up, this removes those that have expired. Removing them only here means that the cluster
+// always keeps a member that has the records.
 //
 // The node counts its lease from `asked_at`, by its own clock, and the service counts it from
 // `now`. So however long the messages take, the node stops serving before the service gives up on
 // it.
-pub fn Membership.renew(edit self, node: NodeId, asked_at: Duration, now: Duration) -> Renewal {
-  require node < @expiries.size
-
-  // Another member is removed exactly when its lease has expired, and nobody is ever added.
-  claim every other in 0..@expiries.size {
-    if (old @view).members.has(node) and other != node {
-      @view.members.has(other) == ((old @view).members.has(other) and now < @expiries[other])
+pub fn Membership.renew(
+  edit self,
+  node: NodeId,
+  asked_at: Duration,
+  has_caught_up: Bool,
+  now: Duration,
+) -> Renewal {
+  // Another member is removed exactly when its lease has expired and a member that has caught up
+  // renews. Nobody else is added.
+  claim every other, expiry in old @expiries {
+    if other != node {
+      is_pushed_out = has_caught_up and (old @view).members.has(node) and now >= expiry
+      @view.members.has(other) == ((old @view).members.has(other) and not is_pushed_out)
     }
   }
 
-  claim every member in @view.members { (old @view).members.has(member) }
+  claim every member in @view.members { member == node or (old @view).members.has(member) }
 
   // One epoch never has two sets of members.
   claim @view.epoch == old @view.epoch + 1 or identical(@view, old @view)
 
   // No lease is cut short, and the service waits at least as long as the node was promised.
-  claim every other, expiry in old @expiries { @expiries[other] >= expiry }
+  claim every other, expiry in old @expiries { @expiries.has(other) and @expiries[other] >= expiry }
   claim if result is :granted(_, until) and asked_at <= now { until <= @expiries[node] }
 
   // A grant has the latest view, lasts a full lease by each clock, and extends no other node's.
@@ -57,16 +68,30 @@ pub fn Membership.renew(edit self, node: NodeId, asked_at: Duration, now: Durati
     identical(view, @view) and until == asked_at + @lease and @expiries[node] >= now + @lease
   }
 
-  claim every other, expiry in old @expiries { other == node or @expiries[other] == expiry }
+  claim every other, expiry in @expiries { other == node or (old @expiries).get(other) == expiry }
 
-  // A member is always renewed and kept. A removed node gets nothing, and changes nothing.
-  claim (result is :granted(_, _)) == (old @view).members.has(node)
+  // A newcomer is always admitted, and a member is always renewed and kept. A removed node gets
+  // nothing, and changes nothing.
+  claim (result is :removed) == (old self).has_removed(node)
   claim if result is :removed { identical(self, old self) } else { @view.members.has(node) }
 
-  if not @view.members.has(node) { return :removed }
-  @expiries[node] = max(@expiries[node], now + @lease)
+  if @has_removed(node) { return :removed }
+  edit expiry = @expiries.get_or_insert(node, now + @lease)
+  expiry = max(expiry, now + @lease)
 
-  members = @view.members.filter(member => member == node or now < @expiries[member])
-  if members.size < @view.members.size { @view = View { epoch: @view.epoch + 1, members } }
+  if not @view.members.has(node) {
+    @view.members.add(node)
+    @view.epoch += 1
+  } else if has_caught_up {
+    members = @view.members.filter(member => member == node or now < @expiries[member])
+    if members.size < @view.members.size { @view = View { epoch: @view.epoch + 1, members } }
+  }
+
   :granted(@view, asked_at + @lease)
+}
+
+pub fn Membership.has_removed(self, node: NodeId) -> Bool {
+  claim result == (@expiries.has(node) and not @view.members.has(node))
+
+  not @view.members.has(node) and @expiries.has(node)
 }

@@ -166,7 +166,7 @@ pub fn Deployment.hurry(edit self, id: NodeId, time: Duration) {
 pub fn Deployment.renew(edit self, id: NodeId, asked_at: Duration) -> Renewal {
   require id < @machines.size, @machines[id].outputs.has(:renew(asked_at))
 
-  renewal = @membership.renew(id, asked_at, @now)
+  renewal = @membership.renew(id, asked_at, true, @now)
   @machines[id].renewals.push(renewal)
   @archive = proof_only(
     if @membership.view.epoch < @archive.views.size {

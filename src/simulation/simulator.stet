@@ -161,7 +161,7 @@ fn Simulator.resume(edit self, id: NodeId) {
 
 fn Simulator.renew(edit self, id: NodeId, asked_at: Duration) {
   before = @membership.view
-  renewal = @membership.renew(id, asked_at, @now)
+  renewal = @membership.renew(id, asked_at, true, @now)
   if renewal is :granted(_, until) {
     @machines[id].granted_until = max(@machines[id].granted_until, until)
   }
