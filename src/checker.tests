@@ -1,7 +1,7 @@
 // Histories made by hand, each of which breaks a rule that the real nodes keep.
-import ./protocol/records { Answer, Operation, Request }
+import ./protocol/records { Answer, Operation, RecordCopy, Request }
 import ./protocol/replica { Body, Message }
-import ./simulation/history { Event, FinalCopy, Survivor }
+import ./simulation/history { Event, Survivor }
 
 fn version(counter: Int, author: NodeId) -> Version {
   Version { stamp: Stamp { counter, author }, location: "freezer" }
@@ -99,11 +99,11 @@ test "a removed node that reads or writes is caught" {
 }
 
 test "a survivor that's behind, unreadable or different is caught" {
-  good = FinalCopy { version: first, is_valid: true }
+  good = RecordCopy { version: first, is_valid: true }
   bad = each(
-    FinalCopy { ..good, version: blank },
-    FinalCopy { ..good, is_valid: false },
-    FinalCopy { ..good, version: Version { ..first, location: "bin" } },
+    RecordCopy { ..good, version: blank },
+    RecordCopy { ..good, is_valid: false },
+    RecordCopy { ..good, version: Version { ..first, location: "bin" } },
   )
 
   survivors = [

@@ -21,7 +21,7 @@ data Span { effect: Effect, start: Int, end: Int? }
 // Returns none if no record could have given this answer to this request.
 fn effect_of(call: Call) -> Effect? {
   match (call.request.operation, call.stamp, call.answer) {
-    (_, none, none | some(:refused)) => :nothing
+    (_, none, none | some(:refused(_))) => :nothing
     (:read, none, some(:found(version))) => :finds(version)
     (:update(_, expected), none, some(:outdated(stamp))) if stamp != expected => :finds_stamp(stamp)
     (:update(_, expected), some(stamp), some(:lost(lost))) if lost == stamp => :loses(expected)
@@ -215,7 +215,7 @@ test "an answer has to suit its request and its record, and comes only once" {
     each(
       asks(0, :read) + loses(0),
       asks(0, conditional) + gets(0, :outdated(blank.stamp)),
-      begins(0, plain) + each(loses(0), gets(0, :refused), gets(0, :written(by(1)))),
+      begins(0, plain) + each(loses(0), gets(0, :refused(:no_lease)), gets(0, :written(by(1)))),
       begins(0, plain) + wins(0) + wins(0),
       begins(0, plain, "rye") + wins(0) + finds(1, by(0)),
     )

@@ -70,7 +70,8 @@ fn describe_answer(sample: Str, answer: Answer) -> Text {
     :written(stamp) => "wrote {sample} {stamp}"
     :outdated(current) => "outdated, since {sample} is at {current}"
     :lost(stamp) => "{sample} {stamp} lost to a concurrent write"
-    :refused => "refused, for want of a lease"
+    :refused(:no_lease) => "refused, for want of a lease"
+    :refused(:not_caught_up) => "refused, as it hasn't caught up"
   }
 }
 
@@ -127,7 +128,7 @@ table outcome_of(answer: Answer?) -> Str {
   some(:found(_)) or some(:written(_)) => "done"
   some(:lost(_))                       => "lost"
   some(:outdated(_))                   => "outdated"
-  some(:refused)                       => "refused"
+  some(:refused(_))                    => "refused"
   none                                 => "unanswered"
 }
 

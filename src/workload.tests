@@ -84,7 +84,7 @@ test "without faults every request is served, and updates both win and lose" {
   workload = Workload { requests: 400, writes: 50, stalls: 0, crashes: 0, partitions: 0 }
   calls = simulator.run(workload.scenario(each(1..4))).calls()
   expect calls.size == 400
-  expect calls.all(call => call.answer is some(answer) and answer != :refused)
+  expect calls.all(call => call.answer is some(answer) and answer is not :refused(_))
 
   updates = calls.filter(call => call.request.operation is :update(_, _))
   expect updates.any(call => call.answer is some(:written(_)))

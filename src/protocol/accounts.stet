@@ -82,7 +82,7 @@ pub spec fn is_accounted_for(output: Output, replicas: Map<Sample, Diarist>, giv
     }
     :answer(id, answer) => any request in given.requests {
       request.id == id
-        and (answer == :refused
+        and (answer is :refused(_)
           or (diary_of(replicas, request.sample).gave(request, answer)
             and is_at_least(answer, stamp_of(given.start, request.sample))))
     }
@@ -94,7 +94,7 @@ pub spec fn is_at_least(answer: Answer, floor: Stamp) -> Bool {
   match answer {
     :found(version) => version.stamp >= floor
     :outdated(stamp) => stamp >= floor
-    :written(_) | :lost(_) | :refused => true
+    :written(_) | :lost(_) | :refused(_) => true
   }
 }
 

@@ -78,7 +78,7 @@ pub spec fn Diary.backs(self, answer: Answer) -> Bool {
     :written(stamp) => @writes.has(stamp)
       and (@saw_readable(stamp) or (not @is_update(stamp) and @saw_overtaken(stamp)))
     :lost(stamp) => @is_update(stamp) and @withheld(stamp) and @saw_overtaken(stamp)
-    :refused => false
+    :refused(_) => false
   }
 }
 
@@ -133,7 +133,7 @@ pub spec fn Diary.gave(self, request: Request, answer: Answer) -> Bool {
     :found(_) => request.operation is :read
     :outdated(stamp) => request.operation is :update(_, expected) and expected != stamp
     :written(stamp) | :lost(stamp) => @began(request, stamp)
-    :refused => false
+    :refused(_) => false
   }
 }
 

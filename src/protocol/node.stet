@@ -106,7 +106,7 @@ pub fn Node.handle(edit self, take input: Input, now: Duration) -> List<Output> 
   @given = proof_only(noted)
   var outputs = List<Output>()
   if @is_removed {
-    if input is :request(request) { outputs.push(:answer(request.id, :refused)) }
+    if input is :request(request) { outputs.push(:answer(request.id, :refused(:no_lease))) }
     return outputs
   }
 
@@ -177,7 +177,7 @@ pub spec fn serves_nobody(outputs: [Output]) -> Bool {
 }
 
 spec fn refuses_nobody(outputs: [Output]) -> Bool {
-  every output in outputs { output is not :answer(_, :refused) }
+  every output in outputs { output is not :answer(_, :refused(_)) }
 }
 
 fn Node.has_lease(self, now: Duration) -> Bool { now < @lease_until and not @is_removed }
@@ -321,7 +321,7 @@ fn Node.refuse_waiting(edit self, edit outputs: List<Output>) {
   for _, queue in @waiting {
     invariant if @accounts_for(old outputs) { @accounts_for(outputs) }
 
-    for request in queue { outputs.push(:answer(request.id, :refused)) }
+    for request in queue { outputs.push(:answer(request.id, :refused(:no_lease))) }
   }
 
   @waiting.clear()

@@ -20,7 +20,7 @@ fn invalidated_follower() -> Node {
 test "a read is answered locally, but only under a lease" {
   var reader = node(0)
   expect reader.handle(ask(1, :read), 99ms) == [:answer(1, :found(blank))]
-  expect reader.handle(ask(2, :read), 100ms) == [:answer(2, :refused)]
+  expect reader.handle(ask(2, :read), 100ms) == [:answer(2, :refused(:no_lease))]
 
   // A renewal that was overtaken in the network doesn't shorten the lease.
   for until in [190ms, 105ms] {
@@ -55,7 +55,7 @@ test "a waiting read is refused if the lease expires before the validation comes
   var follower = invalidated_follower()
   _ = follower.handle(ask(1, :read), 1ms)
   expect follower.handle(:message("oat", from(0, :validate(by_n0.stamp))), 100ms)
-    == [:answer(1, :refused)]
+    == [:answer(1, :refused(:no_lease))]
 }
 
 test "a follower replays a write that stays unreadable" {
@@ -92,7 +92,7 @@ test "the last member finishes a write alone" {
 test "a removed node refuses its clients and falls silent" {
   var follower = invalidated_follower()
   _ = follower.handle(ask(1, :read), 1ms)
-  expect follower.handle(:renewal(:removed), 2ms) == [:answer(1, :refused)]
-  expect follower.handle(ask(2, :read, "rye"), 3ms) == [:answer(2, :refused)]
+  expect follower.handle(:renewal(:removed), 2ms) == [:answer(1, :refused(:no_lease))]
+  expect follower.handle(ask(2, :read, "rye"), 3ms) == [:answer(2, :refused(:no_lease))]
   expect follower.handle(:tick, 50ms).is_empty()
 }

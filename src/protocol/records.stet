@@ -20,6 +20,11 @@ pub data Version { stamp: Stamp, location: Location? }
 // Every record starts as this version, on every node.
 pub const blank = Version { stamp: Stamp { counter: 0, author: 0 }, location: none }
 
+// What one node holds of a record, and whether that's readable.
+pub data RecordCopy { version: Version, is_valid: Bool }
+
+pub const blank_copy = RecordCopy { version: blank, is_valid: true }
+
 // A plain write takes the longer step, so it beats any conditional update of the same version.
 pub table WriteKind | step: Int {
   conditional       | 1
@@ -49,14 +54,16 @@ pub type Answer =
   | written(Stamp)
   | outdated(current: Stamp)  // The record wasn't at the expected version, so nothing was sent.
   | lost(Stamp)               // The update was sent, but a concurrent write beat it.
-  | refused                   // The node had no lease, and did nothing.
+  | refused(Refusal)          // The node did nothing.
+
+pub type Refusal = no_lease | not_caught_up
 
 // The version that this answer shows the record to have reached.
 pub fn Answer.reached(self) -> Stamp? {
   match self {
     :found(version) => version.stamp
     :written(stamp) | :outdated(stamp) => stamp
-    :lost(_) | :refused => none
+    :lost(_) | :refused(_) => none
   }
 }
 

@@ -94,7 +94,7 @@ spec fn is_explained(output: Output, diary: Diary, requests: [Request], sample: 
     :began(id, stamp) => requests.get(id) is some(request)
       and (request.sample != sample or diary.began(request, stamp))
     :answer(id, answer) => requests.get(id) is some(request)
-      and (request.sample != sample or answer == :refused or diary.gave(request, answer))
+      and (request.sample != sample or answer is :refused(_) or diary.gave(request, answer))
     :renew(_) => true
   }
 }

@@ -40,7 +40,7 @@ test "a write waits for a silent node to be removed, which then refuses to read"
   version = Version { stamp: Stamp { counter: 2, author: 0 }, location: "freezer" }
   expect world.settle(replays, [0, 1]) == [:written(version.stamp)]
   expect world.ask(1, :read) == [:answer(1, :found(version))]
-  expect world.ask(2, :read) == [:answer(2, :refused)]
+  expect world.ask(2, :read) == [:answer(2, :refused(:no_lease))]
 }
 
 // Half the time this is one of the latest, or no write would get far.
@@ -109,7 +109,7 @@ test "whatever the adversary did, the survivors recover and serve each request o
   for output in world.machines.flat_map(machine => machine.outputs) {
     if output is :began(id, _) { expect begun.add(id) }
     if output is :answer(id, _) { expect answered.add(id) }
-    if output is :answer(id, :refused) { refused.add(id) }
+    if output is :answer(id, :refused(_)) { refused.add(id) }
   }
 
   expect not begun.has_any(refused)

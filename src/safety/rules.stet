@@ -55,10 +55,10 @@ pub proof fn answers_suit_their_requests(world: Deployment, id: RequestId, answe
     :outdated(stamp) => world.requests[id].operation is :update(_, expected) and expected != stamp
     :written(stamp) => world.began(id, stamp) and world.has_shown(stamp)
     :lost(stamp) => world.began(id, stamp) and world.requests[id].operation is :update(_, _)
-    :refused => true
+    :refused(_) => true
   }
 
-  if answer != :refused {
+  if answer is not :refused(_) {
     prove world.archive.diaries[teller(world, id, answer)].backs(answer)
   }
 }
@@ -161,7 +161,7 @@ pub proof fn leaseholders_are_in_every_view(world: Deployment, id: NodeId) {
 
 // The rest are steps toward those.
 spec fn teller(world: Deployment, id: RequestId, answer: Answer) -> NodeId {
-  require world.told(id, answer), answer != :refused
+  require world.told(id, answer), answer is not :refused(_)
   claim world.archive.diaries.get(result) is some(diary) and diary.gave(world.requests[id], answer)
 
   world.machines.find_where(machine => machine.outputs.has(:answer(id, answer))) else never
@@ -212,7 +212,7 @@ proof fn new_output_is_in_order(
 
   if before.membership.view.members.has(id)
       and earlier is :answer(first, answer)
-      and answer != :refused
+      and answer is not :refused(_)
       and after.request(first) is not none {
     prove is_explained(earlier, before.archive.diaries[other], before.requests, before.sample)
     prove before.archive.diaries[other].answers.has(answer)

@@ -1,5 +1,7 @@
 // What the simulator records of a run, for the checker and the report.
-import /src/protocol/records { Answer, NodeId, Request, RequestId, Sample, Stamp, Version, blank }
+import /src/protocol/records {
+  Answer, NodeId, RecordCopy, Request, RequestId, Sample, Stamp, blank_copy,
+}
 import /src/protocol/replica { Message }
 import ./scenario { Fault }
 
@@ -17,14 +19,10 @@ pub type Event =
 
 pub data Entry { at: Duration, node: NodeId, event: Event }
 
-pub data FinalCopy { version: Version, is_valid: Bool }
-
 // A node that was still running, and still a member, when the run ended.
-pub data Survivor { node: NodeId, copies: Map<Sample, FinalCopy> }
+pub data Survivor { node: NodeId, copies: Map<Sample, RecordCopy> }
 
-pub fn Survivor.copy_of(self, sample: Str) -> FinalCopy {
-  @copies.get(sample) else FinalCopy { version: blank, is_valid: true }
-}
+pub fn Survivor.copy_of(self, sample: Str) -> RecordCopy { @copies.get(sample) else blank_copy }
 
 // The entries are in the order in which they happened, even where their times are equal.
 pub data History { entries: List<Entry>, survivors: List<Survivor> }

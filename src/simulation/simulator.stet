@@ -1,8 +1,8 @@
 // Runs the nodes and the membership service through a scenario, in simulated time.
 import /src/protocol/membership { Membership }
 import /src/protocol/node { Input, Node, Output, tick_interval }
-import /src/protocol/records { NodeId, Operation, Request, Sample, Stamp, blank }
-import ./history { Entry, Event, FinalCopy, History, Survivor }
+import /src/protocol/records { NodeId, Operation, RecordCopy, Request, Sample, Stamp, blank }
+import ./history { Entry, Event, History, Survivor }
 import ./network { Endpoint, Network }
 import ./scenario { Action, Fault, Scenario }
 
@@ -238,10 +238,10 @@ fn Simulator.survivors(self) -> List<Survivor> {
   var survivors = List<Survivor>()
   for id, machine in @machines {
     if machine.status == :crashed or not @membership.view.members.has(id) { continue }
-    var copies = Map<Sample, FinalCopy>()
+    var copies = Map<Sample, RecordCopy>()
     for sample, diarist in machine.node.replicas {
       replica = diarist.replica
-      copies[sample] = FinalCopy { version: replica.held, is_valid: replica.state == :valid }
+      copies[sample] = RecordCopy { version: replica.held, is_valid: replica.state == :valid }
     }
 
     survivors.push(Survivor { node: id, copies })

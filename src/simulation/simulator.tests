@@ -44,13 +44,13 @@ test "a writer that stalls briefly stays a member, and answers when it resumes" 
 test "a node that was removed behind its back refuses to read" {
   fault = each(Fault.stall(300ms), Fault.isolate(400ms))
   expect answers([suffers(0ms, 2, fault), writes(200ms), reads(300ms, 2)]).last()
-    == (300ms, Answer.refused)
+    == (300ms, Answer.refused(:no_lease))
 }
 
 test "overlapping freezes stop the clock just once" {
   freeze = suffers(0ms, 2, :freeze(200ms))
   steps = [freeze, freeze, suffers(0ms, 2, :isolate(1s)), reads(299ms, 2), reads(300ms, 2)]
-  expect answers(steps) == [(299ms, :found(blank)), (300ms, :refused)]
+  expect answers(steps) == [(299ms, :found(blank)), (300ms, :refused(:no_lease))]
 }
 
 test "a removal records how long the node's lease had left by its own clock" {
@@ -92,7 +92,7 @@ fn any_step(edit rng: random.Rng) -> Step {
 }
 
 // Everything but the packets, of which a few harmless ones may still be on their way.
-fn outcome(history: History) -> (List<Entry>, List<(NodeId, FinalCopy)>) {
+fn outcome(history: History) -> (List<Entry>, List<(NodeId, RecordCopy)>) {
   entries = history.entries.filter(entry => entry.event is not :sent(_, _, _) | :received(_, _))
   (entries, history.survivors.map(survivor => (survivor.node, survivor.copy_of("oat"))))
 }
