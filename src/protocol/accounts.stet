@@ -86,7 +86,8 @@ pub spec fn is_accounted_for(output: Output, replicas: Map<Sample, Diarist>, giv
           or (diary_of(replicas, request.sample).gave(request, answer)
             and is_at_least(answer, stamp_of(given.start, request.sample))))
     }
-    :renew(asked_at) => asked_at == given.now
+    :transfer(_, _) => true
+    :renew(asked_at, _) => asked_at == given.now
   }
 }
 

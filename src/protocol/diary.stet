@@ -2,7 +2,7 @@
 // A Diarist is proved to keep its diary sound whatever it's given, and src/safety works out the
 // cluster's rules from the diaries.
 import ./membership { View }
-import ./records { Answer, NodeId, Request, Stamp, Version, blank }
+import ./records { Answer, NodeId, RecordCopy, Request, Stamp, Version, blank }
 import ./replica { Body, Message, Replica, Service }
 
 // The replica held this version during this epoch.
@@ -11,11 +11,15 @@ pub data Holding { epoch: Size, stamp: Stamp }
 // A write that the replica began, and the version that it held just before.
 pub data Write { request: Request, base: Stamp }
 
+// Another node's copy, which the replica took in during this epoch in order to catch up.
+pub data Import { epoch: Size, source: RecordCopy }
+
 pub spec data Diary {
   views: SpecMap<Size, View> = SpecMap(),  // by epoch
   holdings: List<Holding> = [],
   heard: List<Message> = [],
   said: List<Message> = [],
+  imports: List<Import> = [],
   writes: SpecMap<Stamp, Write> = SpecMap(),
   answers: List<Answer> = [],
 }
@@ -287,6 +291,13 @@ pub fn Diarist.install(edit self, view: View) {
 
   @replica.install(view)
   @diary = proof_only(@diary.entering(@replica))
+}
+
+pub fn Diarist.catch_up(edit self, source: RecordCopy) {
+  spec imported = Import { epoch: @replica.view.epoch, source }
+  @replica.catch_up(source)
+  @diary =
+    proof_only(Diary { ..@diary, imports: @diary.imports + [imported] }.noting(@replica, none))
 }
 
 pub fn Diarist.take_answer(edit self) -> Answer? {

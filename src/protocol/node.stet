@@ -4,7 +4,7 @@ part accounts
 
 import ./diary { Diarist, Diary }
 import ./membership { Renewal, View }
-import ./records { Answer, NodeId, Request, RequestId, Sample, Stamp, blank }
+import ./records { Answer, NodeId, RecordCopy, Refusal, Request, RequestId, Sample, Stamp, blank }
 import ./replica { Message, Replica }
 
 // How often a node expects a tick. It asks to renew its lease at each one.
@@ -15,13 +15,30 @@ pub const tick_interval = 10ms
 const resend_timeout = 20ms
 const replay_timeout = 60ms
 
-pub type Input = request(Request) | message(Sample, Message) | renewal(Renewal) | tick
+// All of a donor's copies at one instant, when it had caught up and had the newcomer in its view.
+// From then on, the donor acknowledges no write that can finish without the newcomer.
+pub data Snapshot { donor: NodeId, newcomer: NodeId, epoch: Size, copies: Map<Sample, RecordCopy> }
+
+pub type Transfer = fetch(newcomer: NodeId) | snapshot(Snapshot)
+
+pub type Input =
+  | request(Request)
+  | message(Sample, Message)
+  | transfer(Transfer)
+  | renewal(Renewal)
+  | tick
 
 pub type Output =
   | began(RequestId, Stamp)  // A write got this stamp. It may take effect without being answered.
   | answer(RequestId, Answer)
   | send(to: List<NodeId>, Sample, Message)
-  | renew(asked_at: Duration)
+  | transfer(to: List<NodeId>, Transfer)
+  | renew(asked_at: Duration, has_caught_up: Bool)  // A newcomer asks to join in the same way.
+
+pub type Stage =
+  | applying     // It hasn't heard that it's a member, so it has no view yet.
+  | catching_up  // It acknowledges writes, but lacks those from before it joined.
+  | caught_up
 
 data Timeout { stamp: Stamp, due: Duration }
 
@@ -29,11 +46,13 @@ pub type Node {
   pub readonly id: NodeId,
   pub readonly view: View,
   pub readonly lease_until: Duration,
+  pub readonly stage: Stage,
   pub readonly is_removed: Bool = false,
   pub readonly replicas: Map<Sample, Diarist> = Map(),  // A record that's missing here is blank.
   waiting: Map<Sample, Deque<Request>> = Map(),
   writing: Map<Sample, RequestId> = Map(),
   timeouts: Map<Sample, Timeout> = Map(),  // one for each copy that isn't valid
+  donors_to_ask: Size = 1,
   pub readonly given: ProofOnly<Given>,
 }
   // Every replica is this node's, and has its latest view.
@@ -61,16 +80,23 @@ pub type Node {
   }
 
 pub fn Node.new(id: NodeId, view: View, lease_until: Duration) -> Node {
-  Node { id, view, lease_until, given: proof_only(Given {}.entering(view)) }
+  Node { id, view, lease_until, stage: :caught_up, given: proof_only(Given {}.entering(view)) }
 }
+
+pub fn Node.newcomer(id: NodeId) -> Node {
+  view = View { epoch: 0, members: Set() }
+  Node { id, view, lease_until: 0s, stage: :applying, given: proof_only(Given {}) }
+}
+
+pub fn Node.has_caught_up(self) -> Bool { @stage == :caught_up }
 
 pub fn Node.has_only_valid_copies(self) -> Bool { @timeouts.is_empty() }
 
 // `now` is the time by this node's own clock.
 pub fn Node.handle(edit self, take input: Input, now: Duration) -> List<Output> {
-  // Without a lease, a node neither answers from its copies nor begins a write. With one, it
-  // refuses nobody.
-  claim if now >= @lease_until or @is_removed {
+  // Without a lease, or before it has caught up, a node neither answers from its copies nor begins
+  // a write. Otherwise it refuses nobody.
+  claim if now >= @lease_until or @is_removed or old @stage != :caught_up {
     serves_nobody(result)
   } else {
     refuses_nobody(result)
@@ -106,7 +132,7 @@ pub fn Node.handle(edit self, take input: Input, now: Duration) -> List<Output> 
   @given = proof_only(noted)
   var outputs = List<Output>()
   if @is_removed {
-    if input is :request(request) { outputs.push(:answer(request.id, :refused(:no_lease))) }
+    if input is :request(request) { outputs.push(:answer(request.id, :refused(@refusal()))) }
     return outputs
   }
 
@@ -115,6 +141,7 @@ pub fn Node.handle(edit self, take input: Input, now: Duration) -> List<Output> 
       @waiting.get_or_insert(request.sample, Deque()).push_back(request)
       @advance(request.sample, now, edit outputs)
     }
+    :message(_, _) if @stage == :applying => {}
     :message(sample, message) => {
       if @diarist(sample).receive(message) is some(reply) {
         if reply.body is :acknowledge(_) {
@@ -128,10 +155,15 @@ pub fn Node.handle(edit self, take input: Input, now: Duration) -> List<Output> 
       prove serves_nobody(outputs)
       @advance(sample, now, edit outputs)
     }
+    :transfer(:fetch(newcomer)) => if @has_caught_up() and @view.members.has(newcomer) {
+      outputs.push(:transfer([newcomer], :snapshot(@snapshot_for(newcomer))))
+    }
+    :transfer(:snapshot(snapshot)) => if @accepts(snapshot) { @catch_up(snapshot, now) }
     :renewal(:granted(view, until)) => {
       @lease_until = max(@lease_until, until)
       if view.epoch > @view.epoch {
         @view = view
+        if @stage == :applying { @stage = :catching_up }
         install_everywhere(edit @replicas, view)
         @given = proof_only(@given.entering(view))
         prove every sample, diarist in @replicas { @given.covers(sample, diarist.diary) } by {
@@ -147,7 +179,7 @@ pub fn Node.handle(edit self, take input: Input, now: Duration) -> List<Output> 
 
         for sample in @timeouts.keys() {
           invariant @accounts_for(outputs) and @announces_writes(outputs)
-          invariant refuses_nobody(outputs) and (@has_lease(now) or serves_nobody(outputs))
+          invariant refuses_nobody(outputs) and (@may_serve(now) or serves_nobody(outputs))
 
           @replay(sample, now, edit outputs)
         }
@@ -155,18 +187,23 @@ pub fn Node.handle(edit self, take input: Input, now: Duration) -> List<Output> 
     }
     :renewal(:removed) => @is_removed = true
     :tick => {
-      outputs.push(:renew(now))
+      outputs.push(:renew(now, @has_caught_up()))
+      if @stage == :catching_up {
+        donors = @next_donors()
+        outputs.push(:transfer(donors, :fetch(@id)))
+      }
+
       overdue = @timeouts.filter((_, timeout) => timeout.due <= now)
       for sample, _ in overdue {
         invariant @accounts_for(outputs) and @announces_writes(outputs)
-        invariant refuses_nobody(outputs) and (@has_lease(now) or serves_nobody(outputs))
+        invariant refuses_nobody(outputs) and (@may_serve(now) or serves_nobody(outputs))
 
         @replay(sample, now, edit outputs)
       }
     }
   }
 
-  if not @has_lease(now) { @refuse_waiting(edit outputs) }
+  if not @may_serve(now) { @refuse_waiting(edit outputs) }
   outputs
 }
 
@@ -180,7 +217,13 @@ spec fn refuses_nobody(outputs: [Output]) -> Bool {
   every output in outputs { output is not :answer(_, :refused(_)) }
 }
 
-fn Node.has_lease(self, now: Duration) -> Bool { now < @lease_until and not @is_removed }
+fn Node.may_serve(self, now: Duration) -> Bool {
+  now < @lease_until and not @is_removed and @has_caught_up()
+}
+
+fn Node.refusal(self) -> Refusal {
+  if @has_caught_up() { :no_lease } else { :not_caught_up }
+}
 
 fn Node.diarist(edit self, sample: Str) -> edit Diarist {
   @replicas.get_or_insert_by(sample, () => Diarist(@id, @view))
@@ -202,6 +245,36 @@ fn install_everywhere(edit replicas: Map<Sample, Diarist>, view: View) {
   for _, edit diarist in replicas { diarist.install(view) }
 }
 
+// A snapshot is large, so a newcomer starts with the oldest member. It soon asks them all, since
+// any of them may have crashed, be out of reach, or be catching up too.
+fn Node.next_donors(edit self) -> List<NodeId> {
+  var donors = @view.members.keys().filter(member => member != @id)
+  donors.truncate(@donors_to_ask)
+  @donors_to_ask = max(@donors_to_ask, donors.size * 2)
+  donors
+}
+
+fn Node.snapshot_for(self, newcomer: NodeId) -> Snapshot {
+  var copies = Map<Sample, RecordCopy>()
+  for sample, diarist in @replicas { copies[sample] = diarist.replica.record_copy() }
+  Snapshot { donor: @id, newcomer, epoch: @view.epoch, copies }
+}
+
+// The epochs needn't match, so other joins hold nobody up. But a donor that has been removed may
+// have held an unfinished write that the members have since passed over, which mustn't come back.
+fn Node.accepts(self, snapshot: Snapshot) -> Bool {
+  @stage == :catching_up and snapshot.newcomer == @id and @view.members.has(snapshot.donor)
+}
+
+fn Node.catch_up(edit self, snapshot: Snapshot, now: Duration) {
+  for sample, source in snapshot.copies {
+    @diarist(sample).catch_up(source)
+    @update_timeout(sample, now)
+  }
+
+  @stage = :caught_up
+}
+
 // Addresses a coordinator's message to the members that need it.
 fn broadcast(replica: Replica, sample: Str, take message: Message) -> Output {
   claim result is :send(_, about, sent) and about == sample and sent == message
@@ -219,9 +292,10 @@ fn broadcast(replica: Replica, sample: Str, take message: Message) -> Output {
 fn Node.replay(edit self, sample: Str, now: Duration, edit outputs: List<Output>) {
   claim if (old self).accounts_for(old outputs) { @accounts_for(outputs) }
   claim if (old self).announces_writes(old outputs) { @announces_writes(outputs) }
-  claim if not @has_lease(now) and serves_nobody(old outputs) { serves_nobody(outputs) }
+  claim if not @may_serve(now) and serves_nobody(old outputs) { serves_nobody(outputs) }
   claim if refuses_nobody(old outputs) { refuses_nobody(outputs) }
 
+  if not @has_caught_up() { return }
   edit diarist = @diarist(sample)
   invalidation = diarist.replay() else panic("only a copy that isn't valid has a timeout")
   outputs.push(broadcast(diarist.replica, sample, invalidation))
@@ -234,12 +308,12 @@ fn Node.replay(edit self, sample: Str, now: Duration, edit outputs: List<Output>
 fn Node.advance(edit self, sample: Str, now: Duration, edit outputs: List<Output>) {
   claim if (old self).accounts_for(old outputs) { @accounts_for(outputs) }
   claim if (old self).announces_writes(old outputs) { @announces_writes(outputs) }
-  claim if not @has_lease(now) and serves_nobody(old outputs) { serves_nobody(outputs) }
+  claim if not @may_serve(now) and serves_nobody(old outputs) { serves_nobody(outputs) }
   claim if refuses_nobody(old outputs) { refuses_nobody(outputs) }
 
   loop {
     @finish_write(sample, edit outputs)
-    if not @has_lease(now) or not @serve_next(sample, edit outputs) { break }
+    if not @may_serve(now) or not @serve_next(sample, edit outputs) { break }
   }
 
   @update_timeout(sample, now)
@@ -321,7 +395,7 @@ fn Node.refuse_waiting(edit self, edit outputs: List<Output>) {
   for _, queue in @waiting {
     invariant if @accounts_for(old outputs) { @accounts_for(outputs) }
 
-    for request in queue { outputs.push(:answer(request.id, :refused(:no_lease))) }
+    for request in queue { outputs.push(:answer(request.id, :refused(@refusal()))) }
   }
 
   @waiting.clear()

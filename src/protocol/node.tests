@@ -1,4 +1,4 @@
-import ./records { Operation, Version, blank }
+import ./records { Operation, Version, blank, blank_copy }
 import ./replica { Body }
 
 const by_n0 = Version { stamp: Stamp { counter: 2, author: 0 }, location: "freezer" }
@@ -36,8 +36,8 @@ test "a writer invalidates, repeats that to silent members, and then validates" 
   expect writer.handle(ask(1, :write("freezer")), 0ms)
     == [:began(1, by_n0.stamp), :send([1, 2], "oat", invalidation)]
   expect writer.handle(:message("oat", from(1, :acknowledge(by_n0.stamp))), 2ms).is_empty()
-  expect writer.handle(:tick, 10ms) == [:renew(10ms)]
-  expect writer.handle(:tick, 20ms) == [:renew(20ms), :send([2], "oat", invalidation)]
+  expect writer.handle(:tick, 10ms) == [:renew(10ms, true)]
+  expect writer.handle(:tick, 20ms) == [:renew(20ms, true), :send([2], "oat", invalidation)]
   expect writer.handle(:message("oat", from(2, :acknowledge(by_n0.stamp))), 32ms)
     == [:send([1, 2], "oat", from(0, :validate(by_n0.stamp))), :answer(1, :written(by_n0.stamp))]
   expect writer.has_only_valid_copies()
@@ -60,9 +60,9 @@ test "a waiting read is refused if the lease expires before the validation comes
 
 test "a follower replays a write that stays unreadable" {
   var follower = invalidated_follower()
-  expect follower.handle(:tick, 50ms) == [:renew(50ms)]
+  expect follower.handle(:tick, 50ms) == [:renew(50ms, true)]
   expect follower.handle(:tick, 60ms)
-    == [:renew(60ms), :send([0, 2], "oat", from(1, :invalidate(by_n0)))]
+    == [:renew(60ms, true), :send([0, 2], "oat", from(1, :invalidate(by_n0)))]
 }
 
 test "a new view starts a replay at once" {
@@ -95,4 +95,89 @@ test "a removed node refuses its clients and falls silent" {
   expect follower.handle(:renewal(:removed), 2ms) == [:answer(1, :refused(:no_lease))]
   expect follower.handle(ask(2, :read, "rye"), 3ms) == [:answer(2, :refused(:no_lease))]
   expect follower.handle(:tick, 50ms).is_empty()
+}
+
+fn view_of(epoch: Size, members: [NodeId]) -> View { View { epoch, members: Set.of(members) } }
+
+fn grant(view: View) -> Input { :renewal(:granted(view, 200ms)) }
+
+const with_n3 = view_of(1, [0, 1, 2, 3])
+
+fn admitted_newcomer() -> Node {
+  var newcomer = Node.newcomer(3)
+  _ = newcomer.handle(grant(with_n3), 0ms)
+  newcomer
+}
+
+fn oat_from_n1(held: RecordCopy, epoch: Size = 1, newcomer: NodeId = 3) -> Transfer {
+  :snapshot(Snapshot { donor: 1, newcomer, epoch, copies: Map.of_pairs([("oat", held)]) })
+}
+
+const readable = RecordCopy { version: by_n0, is_valid: true }
+const unreadable = RecordCopy { version: by_n0, is_valid: false }
+
+test "a newcomer refuses every request until it has the records, and then serves them" {
+  refusal = Answer.refused(:not_caught_up)
+  var newcomer = Node.newcomer(3)
+  expect newcomer.handle(:tick, 0ms) == [:renew(0ms, false)]
+  expect newcomer.handle(ask(1, :read), 1ms) == [:answer(1, refusal)]
+  _ = newcomer.handle(grant(with_n3), 2ms)
+  expect newcomer.handle(ask(2, each(Operation.read, Operation.write("bench"))), 3ms)
+    == [:answer(2, refusal)]
+
+  // Another join may have come between the donor's view and the newcomer's.
+  expect newcomer.handle(:transfer(oat_from_n1(readable, each(1, 2))), 4ms).is_empty()
+  expect newcomer.handle(ask(3, :read), 5ms) == [:answer(3, :found(by_n0))]
+  expect newcomer.handle(ask(4, :read, "rye"), 5ms) == [:answer(4, :found(blank))]
+  expect newcomer.handle(:tick, 10ms) == [:renew(10ms, true)]
+}
+
+test "a newcomer asks more and more members for the records" {
+  var newcomer = admitted_newcomer()
+  for count in [1, 2, 3, 3] {
+    donors: List<NodeId> = List.filled_by(count, id => id)
+    expect newcomer.handle(:tick, 10ms) == [:renew(10ms, false), :transfer(donors, :fetch(3))]
+  }
+}
+
+test "a donor has caught up and knows of the newcomer, and sends unreadable copies too" {
+  var donor = invalidated_follower()
+  expect donor.handle(:transfer(:fetch(3)), 1ms).is_empty()
+  _ = donor.handle(grant(with_n3), 2ms)
+  expect donor.handle(:transfer(:fetch(3)), 3ms) == [:transfer([3], oat_from_n1(unreadable))]
+
+  var newcomer = admitted_newcomer()
+  expect newcomer.handle(:transfer(:fetch(2)), 3ms).is_empty()
+}
+
+test "a newcomer ignores a snapshot that's for another node, or from one that has been removed" {
+  var newcomer = admitted_newcomer()
+  _ = newcomer.handle(:transfer(oat_from_n1(readable, newcomer: 2)), 1ms)
+  _ = newcomer.handle(grant(view_of(2, [0, 2, 3])), 2ms)
+  _ = newcomer.handle(:transfer(oat_from_n1(unreadable)), 3ms)
+  expect not newcomer.has_caught_up() and newcomer.replicas.is_empty()
+}
+
+test "a newcomer acknowledges writes once it's a member, and an older copy doesn't undo them" {
+  var applicant = Node.newcomer(3)
+  expect applicant.handle(:message("oat", from(0, :invalidate(by_n0))), 0ms).is_empty()
+
+  var newcomer = admitted_newcomer()
+  expect newcomer.handle(:message("oat", from(0, :invalidate(by_n0), 1)), 1ms)
+    == [:send([0], "oat", from(3, :acknowledge(by_n0.stamp), 1))]
+  _ = newcomer.handle(:transfer(oat_from_n1(each(blank_copy, unreadable))), 2ms)
+  expect newcomer.handle(ask(1, :read), 3ms).is_empty()
+  expect newcomer.handle(:message("oat", from(0, :validate(by_n0.stamp), 1)), 4ms)
+    == [:answer(1, :found(by_n0))]
+}
+
+test "a newcomer replays only once it has caught up, and then even a write that it copied" {
+  var newcomer = admitted_newcomer()
+  _ = newcomer.handle(:message("rye", from(0, :invalidate(by_n0), 1)), 0ms)
+  expect newcomer.handle(:tick, 60ms) == [:renew(60ms, false), :transfer([0], :fetch(3))]
+
+  _ = newcomer.handle(:transfer(oat_from_n1(unreadable)), 60ms)
+  replay = from(3, :invalidate(by_n0), 1)
+  expect newcomer.handle(:tick, 120ms)
+    == [:renew(120ms, true), :send([0, 1, 2], "rye", replay), :send([0, 1, 2], "oat", replay)]
 }

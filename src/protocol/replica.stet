@@ -1,6 +1,8 @@
 // The Hermes rules, for one node's copy of one record. They know nothing of time or the network.
 import ./membership { View }
-import ./records { Answer, Location, NodeId, Operation, Stamp, Version, WriteKind, blank }
+import ./records {
+  Answer, Location, NodeId, Operation, RecordCopy, Stamp, Version, WriteKind, blank,
+}
 
 pub type Body =
   | invalidate(Version)  // This carries the value, so that any receiver can finish the write.
@@ -91,6 +93,19 @@ pub fn Replica.replay(edit self) -> Message? {
 pub fn Replica.install(edit self, view: View) {
   @view = view
   @acknowledged_by.clear()
+}
+
+pub fn Replica.record_copy(self) -> RecordCopy {
+  RecordCopy { version: @held, is_valid: @state == :valid }
+}
+
+// Takes in another node's copy, for a newcomer. It may already hold a newer write, having
+// acknowledged that while the copy was on its way.
+pub fn Replica.catch_up(edit self, source: RecordCopy) {
+  require @own_write is none
+
+  if source.version.stamp > @held.stamp { @adopt(source.version, :invalid) }
+  if source.is_valid and source.version.stamp == @held.stamp { @make_valid() }
 }
 
 // Returns the answer to this node's own write, once that or a newer version has been readable.

@@ -36,7 +36,7 @@ pub type Deployment {
   claim every id, machine in @machines { machine.node.id == id and machine.lead >= 0s }
   claim every machine in @machines {
     every output in machine.outputs {
-      if output is :renew(asked_at) { asked_at <= @now + machine.lead }
+      if output is :renew(asked_at, _) { asked_at <= @now + machine.lead }
     }
   }
   // The service removes a node only after its expiry, and no lease outlasts that, wherever it is.
@@ -95,7 +95,7 @@ spec fn is_explained(output: Output, diary: Diary, requests: [Request], sample: 
       and (request.sample != sample or diary.began(request, stamp))
     :answer(id, answer) => requests.get(id) is some(request)
       and (request.sample != sample or answer is :refused(_) or diary.gave(request, answer))
-    :renew(_) => true
+    :transfer(_, _) | :renew(_, _) => true
   }
 }
 
@@ -120,7 +120,7 @@ proof fn outputs_are_explained(outputs: [Output], node: Node, requests: [Request
   }
 
   claim every output in outputs {
-    if output is :renew(asked_at) { asked_at == node.given.now }
+    if output is :renew(asked_at, _) { asked_at == node.given.now }
   }
 }
 
@@ -163,10 +163,10 @@ pub fn Deployment.hurry(edit self, id: NodeId, time: Duration) {
   @machines[id].lead += time
 }
 
-pub fn Deployment.renew(edit self, id: NodeId, asked_at: Duration) -> Renewal {
-  require id < @machines.size, @machines[id].outputs.has(:renew(asked_at))
+pub fn Deployment.renew(edit self, id: NodeId, asked_at: Duration, has_caught_up: Bool) -> Renewal {
+  require id < @machines.size, @machines[id].outputs.has(:renew(asked_at, has_caught_up))
 
-  renewal = @membership.renew(id, asked_at, true, @now)
+  renewal = @membership.renew(id, asked_at, has_caught_up, @now)
   @machines[id].renewals.push(renewal)
   @archive = proof_only(
     if @membership.view.epoch < @archive.views.size {
@@ -188,6 +188,9 @@ pub spec fn Deployment.may_deliver(self, id: NodeId, input: Input) -> Bool {
       any output in machine.outputs {
         output is :send(_, about, sent) and about == sample and sent == message
       }
+    }
+    :transfer(transfer) => any machine in @machines {
+      any output in machine.outputs { output is :transfer(_, sent) and identical(sent, transfer) }
     }
     :tick => true
   }

@@ -21,8 +21,9 @@ fn Deployment.settle(edit self, take outputs: List<Output>, reachable: [NodeId])
 }
 
 fn Deployment.extend_lease(edit self, id: NodeId) -> List<Output> {
-  some(:renew(asked_at)) = @deliver(id, :tick).first() else panic("a tick asks for a lease")
-  renewal = @renew(id, asked_at)
+  some(:renew(asked_at, has_caught_up)) =
+    @deliver(id, :tick).first() else panic("a tick asks for a lease")
+  renewal = @renew(id, asked_at, has_caught_up)
   @deliver(id, :renewal(renewal))
 }
 
@@ -66,9 +67,10 @@ fn Deployment.meddle(edit self, id: NodeId, edit rng: random.Rng) {
       _ = @deliver(id, :renewal(renewal))
     }
     else => match @machines[id].outputs[pick(edit rng, @machines[id].outputs.size) else return] {
-      :renew(asked_at) => _ = @renew(id, asked_at)
+      :renew(asked_at, has_caught_up) => _ = @renew(id, asked_at, has_caught_up)
       :send(_, sample, message) =>
         _ = @deliver(rng.below(@machines.size), :message(sample, message))
+      :transfer(_, transfer) => _ = @deliver(rng.below(@machines.size), :transfer(transfer))
       :began(_, _) | :answer(_, _) => {}
     }
   }
@@ -80,8 +82,8 @@ fn Deployment.recover(edit self, running: [NodeId]) {
     @wait(10ms)
     for id in running {
       var outputs = @deliver(id, :tick)
-      if outputs.first() is some(:renew(asked_at)) {
-        renewal = @renew(id, asked_at)
+      if outputs.first() is some(:renew(asked_at, has_caught_up)) {
+        renewal = @renew(id, asked_at, has_caught_up)
         outputs.append(@deliver(id, :renewal(renewal)))
       }
 

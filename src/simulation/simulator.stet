@@ -18,7 +18,11 @@ type Machine {
 
 type Status = running | stalled(until: Duration) | crashed
 
-type Task = deliver(NodeId, Input) | renew(NodeId, asked_at: Duration) | resume(NodeId) | tick
+type Task =
+  | deliver(NodeId, Input)
+  | renew(NodeId, asked_at: Duration, has_caught_up: Bool)
+  | resume(NodeId)
+  | tick
 
 data Scheduled { at: Duration, order: Int, task: Task }
 
@@ -90,7 +94,7 @@ fn Simulator.run_until(edit self, end: Duration) {
     @now = due.at
     match take due.task {
       :deliver(id, input) => @deliver(id, input)
-      :renew(id, asked_at) => @renew(id, asked_at)
+      :renew(id, asked_at, has_caught_up) => @renew(id, asked_at, has_caught_up)
       :resume(id) => @resume(id)
       :tick => {
         for id in 0..@machines.size {
@@ -159,9 +163,9 @@ fn Simulator.resume(edit self, id: NodeId) {
   for input in replace(edit @machines[id].inbox, []) { @deliver(id, input) }
 }
 
-fn Simulator.renew(edit self, id: NodeId, asked_at: Duration) {
+fn Simulator.renew(edit self, id: NodeId, asked_at: Duration, has_caught_up: Bool) {
   before = @membership.view
-  renewal = @membership.renew(id, asked_at, true, @now)
+  renewal = @membership.renew(id, asked_at, has_caught_up, @now)
   if renewal is :granted(_, until) {
     @machines[id].granted_until = max(@machines[id].granted_until, until)
   }
@@ -208,7 +212,13 @@ fn Simulator.carry_out(edit self, id: NodeId, take output: Output) {
 
       @record(id, :sent(recipients, sample, message))
     }
-    :renew(asked_at) => @send(:node(id), :membership_service, :renew(id, asked_at))
+    :transfer(recipients, transfer) => {
+      for to in recipients {
+        @send(:node(id), :node(to), :deliver(to, :transfer(copy transfer)))
+      }
+    }
+    :renew(asked_at, has_caught_up) =>
+      @send(:node(id), :membership_service, :renew(id, asked_at, has_caught_up))
   }
 }
 
