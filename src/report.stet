@@ -1,5 +1,6 @@
 // Puts a run into words.
 import ./checker { Rule, Violation }
+import ./protocol/node { Transfer }
 import ./protocol/records { Answer, NodeId, Request, Version }
 import ./protocol/replica { Message }
 import ./replays { Replay }
@@ -31,9 +32,12 @@ fn section(title: Str, lines: [Text]) -> Text {
 }
 
 table detail_of(event: Event) -> Detail {
-  :suffered(_) or :resumed or :removed(_, _)   => :faults
-  :asked(_) or :began(_, _) or :answered(_, _) => :requests
-  :sent(_, _, _) or :received(_, _)            => :messages
+  :suffered(_) or :resumed or :removed(_, _)    => :faults
+  :asked(_) or :began(_, _) or :answered(_, _)  => :requests
+  :sent(_, _, _) or :received(_, _)             => :messages
+  :asked_to_join or :admitted(_)                => :faults
+  :caught_up(_)                                 => :requests
+  :sent_transfer(_, _) or :received_transfer(_) => :messages
 }
 
 fn timeline(history: History, calls: [Call], detail: Detail) -> List<Text> {
@@ -50,6 +54,11 @@ fn describe_event(event: Event, calls: [Call]) -> Text {
     :answered(id, answer) => "answers #{id}: {describe_answer(calls[id].request.sample, answer)}"
     :sent(to, sample, message) => "sends {describe_message(sample, message)} to {node_names(to)}"
     :received(sample, message) => "gets {describe_message(sample, message)} from n{message.sender}"
+    :sent_transfer(to, transfer) => "sends {describe_transfer(transfer)} to {node_names(to)}"
+    :received_transfer(transfer) => "gets {describe_transfer(transfer)} from n{transfer.sender()}"
+    :asked_to_join => "asks to join"
+    :admitted(epoch) => "is admitted; epoch {epoch} begins"
+    :caught_up(_) => "has caught up"
     :suffered(fault) => describe_fault(fault)
     :resumed => "resumes"
     :removed(epoch, _) => "is removed, as its lease has expired; epoch {epoch} begins"
@@ -87,6 +96,15 @@ fn describe_message(sample: Str, message: Message) -> Text {
   }
 
   "{body} in epoch {message.epoch}"
+}
+
+fn describe_transfer(transfer: Transfer) -> Text {
+  :snapshot(snapshot) = transfer else return "FETCH"
+  copies = snapshot.copies.map((sample, held) => {
+    "{describe_version(sample, held.version)} {if held.is_valid { "readable" } else { "unreadable" }}"
+  })
+
+  "COPY [{copies.join(", ")}] in epoch {snapshot.epoch}"
 }
 
 fn describe_fault(fault: Fault) -> Text {
@@ -138,12 +156,18 @@ fn totals(history: History, calls: [Call]) -> List<Text> {
     counts.get_or_insert(kind_of(call.request), Map()).increment(outcome_of(call.answer))
   }
 
-  lines = counts.map((kind, outcomes) => {
+  var lines = counts.map((kind, outcomes) => {
     parts = outcomes.keys().sorted().map(outcome => "{outcomes[outcome]} {outcome}")
     "{kind}: {parts.join(", ")}"
   })
 
-  lines.sorted() + ["survivors: {node_names(history.survivors.map(survivor => survivor.node))}"]
+  lines.sort()
+  lines.push("survivors: {node_names(history.survivors.map(survivor => survivor.node))}")
+  if not history.still_catching_up.is_empty() {
+    lines.push("still catching up: {node_names(history.still_catching_up)}")
+  }
+
+  lines
 }
 
 fn verdict(rule: Rule, violations: [Violation]) -> List<Text> {

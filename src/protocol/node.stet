@@ -21,6 +21,13 @@ pub data Snapshot { donor: NodeId, newcomer: NodeId, epoch: Size, copies: Map<Sa
 
 pub type Transfer = fetch(newcomer: NodeId) | snapshot(Snapshot)
 
+pub fn Transfer.sender(self) -> NodeId {
+  match self {
+    :fetch(newcomer) => newcomer
+    :snapshot(snapshot) => snapshot.donor
+  }
+}
+
 pub type Input =
   | request(Request)
   | message(Sample, Message)

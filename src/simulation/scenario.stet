@@ -17,11 +17,12 @@ pub type Action =
   | ask(Sample, Operation)
   | update_newest(Sample, Location)  // based on the newest version that a client has been told of
   | suffer(Fault)
+  | join  // The step's node is a newcomer, with the next unused number.
 
 pub data Step { at: Duration, node: NodeId, action: Action }
 
 pub data Scenario {
-  node_count: NodeCount,
+  node_count: NodeCount,  // not counting newcomers
   steps: List<Step>,
   lease: Duration = default_lease,
   conditions: Conditions = Conditions {},

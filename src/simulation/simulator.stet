@@ -59,8 +59,17 @@ pub fn run(scenario: Scenario) -> History {
     simulator.run_until(simulator.now + tick_interval)
   }
 
-  survivors = simulator.survivors()
-  History { entries: take simulator.entries, survivors }
+  var survivors = List<Survivor>(), still_catching_up = List<NodeId>()
+  for id, machine in simulator.machines {
+    if not simulator.is_live_member(id) { continue }
+    if machine.node.has_caught_up() {
+      survivors.push(Survivor { node: id, copies: machine.copies() })
+    } else {
+      still_catching_up.push(id)
+    }
+  }
+
+  History { entries: take simulator.entries, survivors, still_catching_up }
 }
 
 fn Simulator.new(scenario: Scenario) -> Simulator {
@@ -116,7 +125,16 @@ fn Simulator.act(edit self, id: NodeId, action: Action) {
       @ask(id, sample, :update(location, @newest_told.get(sample) else blank.stamp))
     }
     :suffer(fault) => @inflict(id, fault)
+    :join => @join(id)
   }
+}
+
+fn Simulator.join(edit self, id: NodeId) {
+  require id == @machines.size
+
+  @machines.push(Machine { node: Node.newcomer(id), granted_until: 0s })
+  @record(id, :asked_to_join)
+  @deliver(id, :tick)
 }
 
 fn Simulator.ask(edit self, id: NodeId, sample: Str, operation: Operation) {
@@ -171,6 +189,7 @@ fn Simulator.renew(edit self, id: NodeId, asked_at: Duration, has_caught_up: Boo
   }
 
   if @membership.view.epoch != before.epoch {
+    if not before.members.has(id) { @record(id, :admitted(@membership.view.epoch)) }
     for removed in before.members.difference(@membership.view.members) {
       lease_left = @machines[removed].granted_until - @machines[removed].clock(@now)
       @record(removed, :removed(@membership.view.epoch, max(lease_left, 0s)))
@@ -186,8 +205,14 @@ fn Simulator.deliver(edit self, id: NodeId, take input: Input) {
     :stalled(_) => @machines[id].inbox.push(input)
     :running => {
       if input is :message(sample, message) { @record(id, :received(sample, message)) }
+      if input is :transfer(transfer) { @record(id, :received_transfer(transfer)) }
       edit machine = @machines[id]
+      had_caught_up = machine.node.has_caught_up()
       outputs = machine.node.handle(input, machine.clock(@now))
+      if machine.node.has_caught_up() and not had_caught_up {
+        @record(id, :caught_up(machine.copies()))
+      }
+
       for output in take outputs { @carry_out(id, output) }
     }
   }
@@ -216,6 +241,8 @@ fn Simulator.carry_out(edit self, id: NodeId, take output: Output) {
       for to in recipients {
         @send(:node(id), :node(to), :deliver(to, :transfer(copy transfer)))
       }
+
+      @record(id, :sent_transfer(recipients, transfer))
     }
     :renew(asked_at, has_caught_up) =>
       @send(:node(id), :membership_service, :renew(id, asked_at, has_caught_up))
@@ -230,32 +257,38 @@ fn Simulator.is_settled(self, quiet_at: Duration) -> Bool {
 fn Simulator.has_settled(self, machine: Machine, quiet_at: Duration) -> Bool {
   node = machine.node
   view = @membership.view
+
+  // A running node that's no member has yet to be admitted, or to hear that it has been removed.
   if not view.members.has(node.id) { return machine.status == :crashed or node.is_removed }
 
   // A crashed member is yet to be removed, unless no other is left to prompt that.
-  if machine.status == :crashed {
-    return view.members.all(id => @machines[id].status == :crashed)
-  }
+  if machine.status == :crashed { return not @has_survivor() }
 
   // A fault that's over can still cost a member its place, until the service has heard from it.
   is_renewed = @membership.expiries[node.id] >= quiet_at + @membership.lease
 
-  // In an old view, it would still accept a removed node's last invalidation.
-  is_renewed and node.view.epoch == view.epoch and node.has_only_valid_copies()
+  // A newcomer can still catch up while anyone is left to ask.
+  is_done = if node.has_caught_up() { node.has_only_valid_copies() } else { not @has_survivor() }
+
+  // In an old view, it would still accept a removed node's last invalidation or snapshot.
+  is_renewed and node.view.epoch == view.epoch and is_done
 }
 
-fn Simulator.survivors(self) -> List<Survivor> {
-  var survivors = List<Survivor>()
-  for id, machine in @machines {
-    if machine.status == :crashed or not @membership.view.members.has(id) { continue }
-    var copies = Map<Sample, RecordCopy>()
-    for sample, diarist in machine.node.replicas {
-      replica = diarist.replica
-      copies[sample] = RecordCopy { version: replica.held, is_valid: replica.state == :valid }
-    }
+fn Simulator.is_live_member(self, id: NodeId) -> Bool {
+  @machines[id].status != :crashed and @membership.view.members.has(id)
+}
 
-    survivors.push(Survivor { node: id, copies })
+fn Simulator.has_survivor(self) -> Bool {
+  @machines.any(machine => @is_live_member(machine.node.id) and machine.node.has_caught_up())
+}
+
+// This doesn't use the node's own snapshots, since it's what they're checked against.
+fn Machine.copies(self) -> Map<Sample, RecordCopy> {
+  var copies = Map<Sample, RecordCopy>()
+  for sample, diarist in @node.replicas {
+    replica = diarist.replica
+    copies[sample] = RecordCopy { version: replica.held, is_valid: replica.state == :valid }
   }
 
-  survivors
+  copies
 }

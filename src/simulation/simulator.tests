@@ -13,6 +13,8 @@ fn suffers(at: Duration, node: NodeId, fault: Fault) -> Step {
   Step { at, node, action: :suffer(fault) }
 }
 
+fn joins(at: Duration, node: NodeId) -> Step { Step { at, node, action: :join } }
+
 fn run_three(steps: [Step]) -> History { run(Scenario { node_count: 3, steps }) }
 
 fn answers(steps: [Step]) -> List<(Duration, Answer)> {
@@ -75,8 +77,67 @@ test "a run ends even if every node crashes or every packet is lost" {
   expect not run(silent).survivors[0].copies["oat"].is_valid
 }
 
-fn any_step(edit rng: random.Rng) -> Step {
-  (at, node, length) = (rng.below(200) * 1ms, rng.below(3), rng.below(200) * 1ms)
+fn catch_up_times(history: History) -> List<(NodeId, Duration)> {
+  history.entries.filter_map(entry => {
+    if entry.event is :caught_up(_) { (entry.node, entry.at) } else { none }
+  })
+}
+
+test "a newcomer refuses at first, and soon has what was written before it joined" {
+  steps = [writes(0ms), joins(205ms, 3), reads(221ms, 3), reads(222ms, 3)]
+  expect answers(steps)[1..] == [(221ms, :refused(:not_caught_up)), (222ms, :found(by_n0))]
+}
+
+test "each newcomer catches up within 100ms, however many others are joining" (seed: Int) {
+  var rng = random.new(seed), steps: List<Step> = [writes(0ms)]
+  for node in 1..=40 {
+    steps.push(joins(steps[node - 1].at + rng.below(8) * 1ms, node))
+  }
+
+  conditions = Conditions { max_delay: rng.between(1, 15) * 1ms }
+  times = catch_up_times(run(Scenario { node_count: 1, steps, conditions, network_seed: seed }))
+  expect times.size == 40 and times.all(((node, at)) => at <= steps[node].at + 100ms)
+}
+
+test "a newcomer turns to another member if the oldest ones can't help" {
+  steps = each(
+    [joins(5ms, 3), suffers(5ms, 0, :crash), suffers(5ms, 1, :stall(1s))],
+    [joins(5ms, 3), suffers(5ms, 3, :cut(0, 1s)), suffers(5ms, 3, :cut(1, 1s))],
+  )
+
+  expect catch_up_times(run_three(steps)) == [(3, 32ms)]
+}
+
+test "writes finish while a newcomer is still catching up" {
+  // The answer comes before the newcomer's next request for the records.
+  expect answers([joins(5ms, 3), writes(12ms)]) == [(14ms, :written(by_n0.stamp))]
+}
+
+test "a newcomer finishes a write that it copied, when it's the only node left" {
+  stuck_write = [suffers(0ms, 2, :crash), writes(0ms)]
+  missed_invalidations = [0, 1].map(peer => suffers(5ms, 3, :cut(peer, 15ms)))
+  crashes = [0, 1].map(node => suffers(21ms, node, :crash))  // just after they send their copies
+  steps = stuck_write[..] + [joins(5ms, 3)] + missed_invalidations + crashes + [reads(300ms, 3)]
+  expect answers(steps) == [(300ms, :found(by_n0))]
+}
+
+test "a run waits for a newcomer that's out of reach" {
+  history =
+    run_three([joins(0ms, 3), suffers(0ms, 3, each(Fault.isolate(50ms), Fault.stall(50ms)))])
+  expect history.survivors.size == 4
+}
+
+test "a run ends as soon as it's clear that nobody is left to catch up from" {
+  crashes = List.filled_by(3, node => suffers(0ms, node, :crash))
+  history = run_three(crashes + [joins(5ms, 3), joins(5ms, 4)])
+  expect history.survivors.is_empty() and history.still_catching_up == [3, 4]
+  expect history.entries.all(entry => entry.at < 50ms)
+}
+
+// `joined_at` says when each node starts.
+fn any_step(edit rng: random.Rng, joined_at: [Duration]) -> Step {
+  (node, length) = (rng.below(joined_at.size), rng.below(200) * 1ms)
+  at = joined_at[node] + rng.below(if node < 3 { 200 } else { 40 }) * 1ms
   actions: List<Action> = [
     :ask("oat", :read),
     :ask("oat", :write("freezer")),
@@ -93,16 +154,28 @@ fn any_step(edit rng: random.Rng) -> Step {
 
 // Everything but the packets, of which a few harmless ones may still be on their way.
 fn outcome(history: History) -> (List<Entry>, List<(NodeId, RecordCopy)>) {
-  entries = history.entries.filter(entry => entry.event is not :sent(_, _, _) | :received(_, _))
+  entries = history.entries.filter(entry => {
+    entry.event is not :sent(_, _, _)
+      | :received(_, _)
+      | :sent_transfer(_, _)
+      | :received_transfer(_)
+  })
+
   (entries, history.survivors.map(survivor => (survivor.node, survivor.copy_of("oat"))))
 }
 
 // These networks lose nothing and are much quicker than a lease, so only a step can cost a member.
 test "nothing more would have happened if a run had gone on" (seed: Int) {
   var rng = random.new(seed)
+  join_count = each(0, 2)
   for _ in 0..20 {
-    var steps = List<Step>()
-    for _ in 0..rng.between(1, 6) { steps.push(any_step(edit rng)) }
+    var steps = List<Step>(), joined_at = List.filled(3, 0ms)
+    for node in 3..3 + join_count {
+      joined_at.push(joined_at[node - 1] + rng.below(100) * 1ms)
+      steps.push(joins(joined_at[node], node))
+    }
+
+    for _ in 0..rng.between(1, 6 + join_count * 2) { steps.push(any_step(edit rng, joined_at)) }
     conditions = Conditions { max_delay: if rng.chance(0.5) { 1ms } else { 20ms }, duplicates: 10 }
     scenario = Scenario { node_count: 3, steps, conditions, network_seed: seed }
 
