@@ -11,6 +11,12 @@ pub table Rule   | title: Str {
   real_values    | "every read returned a real write, and never a lost update"
   leases         | "no node was removed during its lease, or served a client afterwards"
   agreement      | "the survivors finished every write, and agree"
+  newcomers      | "no newcomer served a client before it had caught up"
+}
+
+pub fn rules_for(history: History) -> List<Rule> {
+  has_join = history.entries.any(entry => entry.event is :asked_to_join)
+  Rule.all.filter(rule => has_join or rule != :newcomers)
 }
 
 pub data Violation { rule: Rule, detail: Text }
@@ -18,7 +24,7 @@ pub data Violation { rule: Rule, detail: Text }
 pub fn check(history: History) -> List<Violation> {
   calls = history.calls()
   writes = effective_writes(history.entries, calls)
-  Rule.all.flat_map(rule => {
+  rules_for(history).flat_map(rule => {
     details = match rule {
       :valid_copies => answers_from_invalid_copies(history.entries, calls)
       :fresh_reads => stale_answers(history.entries, calls)
@@ -26,7 +32,8 @@ pub fn check(history: History) -> List<Violation> {
       :nothing_unseen => unseen_overwrites(writes)
       :real_values => phantom_reads(history.entries, calls)
       :leases => early_removals(history.entries) + service_after_removal(history.entries, calls)
-      :agreement => unfinished_copies(history, writes)
+      :agreement => unfinished_copies(history, writes) + stuck_newcomers(history)
+      :newcomers => early_service(history.entries, calls)
     }
 
     details.map(detail => Violation { rule, detail })
@@ -47,19 +54,32 @@ fn describe_answer(entry: Entry, sample: Str, stamp: Stamp) -> Text {
 }
 
 // A node's copy is invalid from when it proposes or acknowledges a version, until it sends or
-// receives that version's validation.
+// receives that version's validation. A newcomer may also copy a version, which counts as readable
+// only if somebody has validated that much.
 fn answers_from_invalid_copies(entries: [Entry], calls: [Call]) -> List<Text> {
   var problems = List<Text>()
   var newest = Map<(NodeId, Sample), Stamp>(), validated = Map<(NodeId, Sample), Stamp>()
+  var validated_anywhere = Map<Sample, Stamp>()
   for entry in entries {
     if entry.event is :sent(_, sample, message) {
       match message.body {
         :invalidate(version) => raise(edit newest, (entry.node, sample), version.stamp)
         :acknowledge(stamp) => raise(edit newest, (entry.node, sample), stamp)
-        :validate(stamp) => raise(edit validated, (entry.node, sample), stamp)
+        :validate(stamp) => {
+          raise(edit validated, (entry.node, sample), stamp)
+          raise(edit validated_anywhere, sample, stamp)
+        }
       }
     } else if entry.event is :received(sample, message) and message.body is :validate(stamp) {
       raise(edit validated, (entry.node, sample), stamp)
+    } else if entry.event is :caught_up(copies) {
+      for sample, held in copies {
+        stamp = held.version.stamp
+        raise(edit newest, (entry.node, sample), stamp)
+        if held.is_valid and stamp <= (validated_anywhere.get(sample) else blank.stamp) {
+          raise(edit validated, (entry.node, sample), stamp)
+        }
+      }
     } else if observation(entry) is some((id, stamp)) {
       key = (entry.node, calls[id].request.sample)
       held = newest.get(key) else blank.stamp
@@ -207,6 +227,38 @@ fn unfinished_copies(history: History, writes: [EffectiveWrite]) -> List<Text> {
       } else if held.version != history.survivors[0].copy_of(sample).version {
         problems.push("{ending}, and differs from n{history.survivors[0].node}")
       }
+    }
+  }
+
+  problems
+}
+
+fn stuck_newcomers(history: History) -> List<Text> {
+  if history.survivors.is_empty() { return [] }
+  history.still_catching_up.map(node => "n{node} ended without having caught up")
+}
+
+// A newcomer's word isn't enough. It has caught up only if it holds all that clients were told of.
+fn early_service(entries: [Entry], calls: [Call]) -> List<Text> {
+  var problems = List<Text>(), told = Map<Sample, Stamp>(), lacking = Map<NodeId, Text>()
+  for entry in entries {
+    if entry.event is :asked_to_join { lacking[entry.node] = "the records" }
+    if entry.event is :caught_up(copies) {
+      _ = lacking.swap_remove(entry.node)
+      for sample, stamp in told {
+        held = copies.get(sample)?.version else blank
+        if held.stamp < stamp { lacking[entry.node] = "{sample} {stamp}" }
+      }
+    }
+
+    if entry.event is :answered(id, answer) {
+      stamp = answer.reached() else continue
+      raise(edit told, calls[id].request.sample, stamp)
+    }
+
+    if entry.event is :began(id, _) | :answered(id, _)
+        and lacking.get(entry.node) is some(missing) {
+      problems.push("at {entry.at}, n{entry.node} served #{id} without having copied {missing}")
     }
   }
 

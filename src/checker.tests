@@ -113,3 +113,41 @@ test "a survivor that's behind, unreadable or different is caught" {
 
   expect broken(completes(0, plain, first), survivors) == [:agreement]
 }
+
+const joins = on(3, [:asked_to_join])
+
+fn catches_up(held: Version, is_valid: Bool = true) -> List<Entry> {
+  on(3, [:caught_up(Map.of_pairs([("oat", RecordCopy { version: held, is_valid })]))])
+}
+
+test "a newcomer may only refuse until it has caught up, even if there's nothing to copy" {
+  expect broken(joins + each(reads(0, 3, blank), begins(0, plain, version(2, 3)))) == [:newcomers]
+  expect broken(joins + on(3, [asked(0, :read), :answered(0, :refused(:not_caught_up))])).is_empty()
+  expect broken(joins + catches_up(blank) + reads(0, 3, blank)).is_empty()
+}
+
+test "a newcomer that serves without a completed write is caught, whichever record it serves" {
+  written = completes(0, plain, first) + validates(0, first) + joins
+  read_rye =
+    on(3, [:asked(Request { id: 1, sample: "rye", operation: :read }), :answered(1, :found(blank))])
+  expect broken(written + each(catches_up(blank), on(3, [:caught_up(Map())])) + read_rye)
+    == [:newcomers]
+  expect broken(written + catches_up(first) + read_rye).is_empty()
+}
+
+test "an answer from a copy that was unreadable when it was copied is caught" {
+  unfinished = begins(0, plain, first) + joins
+  expect broken(unfinished + catches_up(first, each(false, true)) + reads(1, 3, first))
+    == [:valid_copies]
+
+  finished = unfinished + validates(0, first)
+  expect broken(finished + catches_up(first, false) + reads(1, 3, first)) == [:valid_copies]
+  expect broken(finished + catches_up(first, true) + reads(1, 3, first)).is_empty()
+}
+
+test "a newcomer that never catches up is caught, unless nobody was left to help it" {
+  stranded = History { entries: joins, survivors: [], still_catching_up: [3] }
+  expect check(stranded).is_empty()
+  expect check(History { ..stranded, survivors: [Survivor { node: 0, copies: Map() }] })
+    == [Violation { rule: :agreement, detail: "n3 ended without having caught up" }]
+}

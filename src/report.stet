@@ -16,7 +16,7 @@ pub fn full(history: History, violations: [Violation], detail: Detail) -> Text {
     section("History", timeline(history, calls, detail)),
     section("Replayed writes", replays.find(history.entries).map(describe_replay)),
     section("Totals", totals(history, calls)),
-    section("Checks", Rule.all.flat_map(rule => verdict(rule, violations))),
+    section("Checks", checker.rules_for(history).flat_map(rule => verdict(rule, violations))),
   ].join("\n\n")
 }
 
