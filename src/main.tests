@@ -22,6 +22,9 @@ test "each other example shows what its comment says" with scenarios {
     ("competing-updates", 0, "#1: maize-4 v3.n1 lost to a concurrent write"),
     ("competing-updates", 0, "#3: outdated, since maize-4 is at v3.n2"),
     ("competing-updates", 0, "updates: 1 done, 1 lost, 1 outdated"),
+    ("replaced-nodes", 0, "n2 answers #1: refused, as it hasn't caught up"),
+    ("replaced-nodes", 0, "122.0ms  n2 has caught up"),
+    ("replaced-nodes", 0, "n3 answers #2: found oat v2.n0 (shelf-1)"),
     ("stalled-writer", 0, "n0 answers #2: refused"),
     ("stopped-clock", 1, "n0 answered rice-9 v2.n0, though v4.n1 had completed"),
     ("stopped-clock", 1, "at 101ms, n0 was removed with 100ms of its lease left"),
@@ -111,4 +114,252 @@ test "a wrong command line exits with 2" with scenarios {
     result = run_command(arguments)
     expect result.exit_code == 2 and result.stdout == "" and result.stderr.contains(complaint)
   })
+}
+
+const all_checks_pass = """
+  Checks
+    ok      no replica answered from an invalidated copy
+    ok      no answer was older than one given before its request began
+    ok      at most one conditional update of each version succeeded
+    ok      no conditional update overwrote a write that it hadn't seen
+    ok      every read returned a real write, and never a lost update
+    ok      no node was removed during its lease, or served a client afterwards
+    ok      the survivors finished every write, and agree
+    ok      no newcomer served a client before it had caught up
+  """
+
+fn result_of(script: Str, show: Str) -> CommandResult {
+  var result = CommandResult {}
+  scenarios.run(main, autostart: false, () => {
+    write_file("s.txt", script)
+    result = run_command("run s.txt --show {show}")
+  })
+
+  result
+}
+
+fn expect_report(script: Str, history: Str, totals: Str) {
+  stdout = "{history}\n\nReplayed writes\n  none\n\n{totals}\n\n{all_checks_pass}\n"
+  expect result_of(script, "faults") == CommandResult { stdout }
+}
+
+test "a newcomer refuses, catches up, and then serves like any member" with scenarios {
+  script = """
+    nodes 3
+    0ms n0 write oat shelf-1
+    25ms n0 crash
+    205ms n3 join
+    205ms n3 read oat
+    400ms n3 read oat
+    410ms n3 update oat shelf-2 if v2.n0
+    500ms n1 update oat shelf-3 if v2.n0
+    """
+
+  history = """
+    History
+         25.0ms  n0 crashes
+        121.0ms  n0 is removed, as its lease has expired; epoch 1 begins
+        205.0ms  n3 asks to join
+        206.0ms  n3 is admitted; epoch 2 begins
+    """
+
+  totals = """
+    Totals
+      reads: 1 done, 1 refused
+      updates: 1 done, 1 outdated
+      writes: 1 done
+      survivors: n1, n2, n3
+    """
+
+  expect_report(script, history, totals)
+}
+
+test "a record outlives every original node" with scenarios {
+  script = """
+    # Every original node is replaced, and the record is still there.
+    nodes 2
+    0ms n0 write oat shelf-1
+    105ms n2 join
+    405ms n0 crash
+    605ms n3 join
+    905ms n1 crash
+    1200ms n3 update oat shelf-2 if v2.n0
+    1300ms n2 read oat
+    """
+
+  history = """
+    History
+        105.0ms  n2 asks to join
+        106.0ms  n2 is admitted; epoch 1 begins
+        405.0ms  n0 crashes
+        501.0ms  n0 is removed, as its lease has expired; epoch 2 begins
+        605.0ms  n3 asks to join
+        606.0ms  n3 is admitted; epoch 3 begins
+        905.0ms  n1 crashes
+       1001.0ms  n1 is removed, as its lease has expired; epoch 4 begins
+    """
+
+  totals = """
+    Totals
+      reads: 1 done
+      updates: 1 done
+      writes: 1 done
+      survivors: n2, n3
+    """
+
+  expect_report(script, history, totals)
+}
+
+test "a newcomer doesn't push out the only node that has the records" with scenarios {
+  script = """
+    # The only node with the records is out of reach, and isn't removed.
+    nodes 1
+    0ms n0 write oat shelf-1
+    5ms n0 isolate 500ms
+    15ms n1 join
+    300ms n1 read oat
+    900ms n1 update oat shelf-2 if v2.n0
+    950ms n0 read oat
+    """
+
+  history = """
+    History
+          5.0ms  n0 is isolated for 500ms
+         15.0ms  n1 asks to join
+         16.0ms  n1 is admitted; epoch 1 begins
+    """
+
+  totals = """
+    Totals
+      reads: 1 done, 1 refused
+      updates: 1 done
+      writes: 1 done
+      survivors: n0, n1
+    """
+
+  expect_report(script, history, totals)
+}
+
+test "a newcomer keeps refusing if nobody is left to catch up from" with scenarios {
+  script = """
+    # Nobody is left to catch up from.
+    nodes 2
+    0ms n0 write oat shelf-1
+    25ms n0 crash
+    25ms n1 crash
+    305ms n2 join
+    600ms n2 read oat
+    610ms n2 write oat shelf-2
+    """
+
+  history = """
+    History
+         25.0ms  n0 crashes
+         25.0ms  n1 crashes
+        305.0ms  n2 asks to join
+        306.0ms  n2 is admitted; epoch 1 begins
+    """
+
+  totals = """
+    Totals
+      reads: 1 refused
+      writes: 1 done, 1 refused
+      survivors: nobody
+      still catching up: n2
+    """
+
+  expect_report(script, history, totals)
+}
+
+test "a newcomer that crashes with its request on the way is admitted, and then removed"
+    with scenarios {
+  script = """
+    # The newcomer crashes with its request on the way. Its lease ends at 306ms.
+    nodes 2
+    0ms n0 write oat shelf-1
+    205ms n2 join
+    205ms n2 crash
+    250ms n1 read oat
+    400ms n0 update oat shelf-2 if v2.n0
+    """
+
+  history = """
+    History
+        205.0ms  n2 asks to join
+        205.0ms  n2 crashes
+        206.0ms  n2 is admitted; epoch 1 begins
+        311.0ms  n2 is removed, as its lease has expired; epoch 2 begins
+    """
+
+  totals = """
+    Totals
+      reads: 1 done
+      updates: 1 done
+      writes: 1 done
+      survivors: n0, n1
+    """
+
+  expect_report(script, history, totals)
+}
+
+test "two nodes join at once, from lines that are out of order" with scenarios {
+  script = """
+    # Two join at once, and the lines are out of order.
+    nodes 1
+    500ms n2 update oat shelf-2 if v2.n0
+    500ms n1 update rye shelf-3 if v0
+    105ms n1 join
+    105ms n2 join
+    0ms n0 write oat shelf-1
+    """
+
+  history = """
+    History
+        105.0ms  n1 asks to join
+        105.0ms  n2 asks to join
+        106.0ms  n1 is admitted; epoch 1 begins
+        106.0ms  n2 is admitted; epoch 2 begins
+    """
+
+  totals = """
+    Totals
+      updates: 2 done
+      writes: 1 done
+      survivors: n0, n1, n2
+    """
+
+  expect_report(script, history, totals)
+}
+
+test "a wrong join, or a step before a join, exits with 2 and gives the line" with scenarios {
+  (script, complaint) = each(
+    (
+      "nodes 3\n25ms n0 crash\n205ms n3 join\n300ms n0 join\n",
+      "line 4: a node that joins must have the next unused number",
+    ),
+    (
+      "nodes 3\n100ms n3 join\n50ms n3 read oat\n",
+      "line 3: this names a node that hasn't joined by then",
+    ),
+  )
+
+  expect result_of(script, "faults")
+    == CommandResult { exit_code: 2, stderr: "hermes: {complaint}\n" }
+}
+
+test "--show messages has each copied record's version, and whether it's readable" with scenarios {
+  script = "nodes 1\n0ms n0 write oat shelf-1\n5ms n1 join\n20ms n0 write rye shelf-2"
+  copies = "COPY [oat v2.n0 (shelf-1) readable, rye v2.n0 (shelf-2) unreadable] in epoch 1"
+  shown = result_of(script, "messages").stdout
+  for line in [
+    "n1 sends FETCH to n0",
+    "n0 gets FETCH from n1",
+    "n0 sends {copies} to n1",
+    "n1 gets {copies} from n0",
+  ] {
+    expect shown.contains(line)
+  }
+
+  expect shown.contains("Replayed writes\n  none")
+  expect not result_of(script, "requests").stdout.contains("COPY")
 }

@@ -11,20 +11,29 @@ pub table Problem | message: LogLine {
   bad_peer        | "a node can't be cut off from itself"
   bad_version     | "expected a version, such as v0 or v2.n1"
   bad_name        | "a sample or a location has a character that can't be printed"
-  bad_action      | "expected read, write, update, crash, stall, freeze, isolate or cut, with its operands"
+  bad_action      | "expected read, write, update, crash, stall, freeze, isolate, cut or join, with its operands"
+  bad_join        | "a node that joins must have the next unused number"
+  not_joined      | "this names a node that hasn't joined by then"
 }
 
 pub data BadLine { number: Int, problem: Problem }
 
+data Line { number: Int, step: Step }
+
 pub fn parse(text: Str) -> Scenario {
-  var node_count: NodeCount? = none, steps = List<Step>()
+  has_join = text.lines().any(line => words_before_comment(line) is [_, _, "join"])
+  var node_count: NodeCount? = none, lines = List<Line>()
   for index, line in text.lines() {
     words = words_before_comment(line)
     if words.is_empty() { continue }
     {
       match node_count {
         none => node_count = parse_node_count(words) else fail Problem.no_node_count
-        some(count) => steps.push(parse_step(words, count))
+        some(count) => {
+          // Which newcomers a step may name depends on the other lines, so that's checked later.
+          step = parse_step(words, if has_join { none } else { count })
+          lines.push(Line { number: index + 1, step })
+        }
       }
     } catch problem {
       fail BadLine { number: index + 1, problem }
@@ -32,7 +41,22 @@ pub fn parse(text: Str) -> Scenario {
   }
 
   count = node_count else fail BadLine { number: 1, problem: :no_node_count }
-  Scenario { node_count: count, steps }
+  check_newcomers(lines, count)
+  Scenario { node_count: count, steps: lines.map(line => line.step) }
+}
+
+// Goes through the steps in the order that they run.
+fn check_newcomers(lines: [Line], original_count: NodeCount) {
+  var node_count: Int = original_count
+  for line in lines.sorted_by(line => line.step.at) {
+    Step { node, action, .. } = line.step
+    if action == :join {
+      if node != node_count { fail BadLine { number: line.number, problem: :bad_join } }
+      node_count += 1
+    } else if node >= node_count or (action is :suffer(:cut(peer, _)) and peer >= node_count) {
+      fail BadLine { number: line.number, problem: :not_joined }
+    }
+  }
 }
 
 // A # inside a word, as in shelf#2, doesn't start a comment.
@@ -47,7 +71,7 @@ fn parse_node_count(words: [Str]) -> NodeCount? {
   NodeCount.of(try digits.parse_digits(10))
 }
 
-fn parse_step(words: [Str], node_count: NodeCount) -> Step {
+fn parse_step(words: [Str], node_count: NodeCount?) -> Step {
   [at_word, node_word, _, ..] = words else fail Problem.bad_step
   at = parse_time(at_word)
   node = parse_node(node_word, node_count)
@@ -56,7 +80,7 @@ fn parse_step(words: [Str], node_count: NodeCount) -> Step {
   Step { at, node, action }
 }
 
-fn parse_action(words: [Str], node_count: NodeCount) -> Action {
+fn parse_action(words: [Str], node_count: NodeCount?) -> Action {
   match words {
     ["read", sample] => :ask(name(sample), :read)
     ["write", sample, location] => :ask(name(sample), :write(name(location)))
@@ -65,6 +89,7 @@ fn parse_action(words: [Str], node_count: NodeCount) -> Action {
       expected = parse_stamp(version) else fail Problem.bad_version
       :ask(name(sample), :update(name(location), expected))
     }
+    ["join"] => :join
     ["crash"] => :suffer(:crash)
     ["stall", length] => :suffer(:stall(parse_time(length)))
     ["freeze", length] => :suffer(:freeze(parse_time(length)))
@@ -84,9 +109,10 @@ fn parse_time(word: Str) -> Duration {
   fail Problem.bad_time
 }
 
-fn parse_node(word: Str, node_count: NodeCount) -> NodeId {
-  if number_after("n", word) is some(node) and node < node_count { return node }
-  fail Problem.bad_node
+fn parse_node(word: Str, node_count: NodeCount?) -> NodeId {
+  node = number_after("n", word) else fail Problem.bad_node
+  if node_count is some(count) and node >= count { fail Problem.bad_node }
+  node
 }
 
 fn parse_stamp(word: Str) -> Stamp? {

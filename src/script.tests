@@ -41,3 +41,25 @@ test "a mistake is reported with its line" {
 
   expect parse("nodes 3\n\n{line}") fails bad and bad == BadLine { number: 3, problem }
 }
+
+test "newcomers are numbered in the order that their joins run" {
+  steps = parse("nodes 1\n9ms n2 cut n1 1s\n7ms n2 join\n7ms n2 crash\n5ms n1 join  # first").steps
+  expect steps.filter(step => step.action == :join).map(step => step.node) == [2, 1]
+}
+
+test "a wrong join, or a newcomer that's named too soon, is reported with its line" {
+  (lines, number, problem) = each(
+    ("5ms n0 join", 2, Problem.bad_join),
+    ("5ms n4 join\n9ms n4 read oat", 2, Problem.bad_join),
+    ("5ms n3 join\n9ms n3 join", 3, Problem.bad_join),
+    ("9ms n3 join\n5ms n4 join", 3, Problem.bad_join),
+    ("5ms n4 join\n5ms n3 join", 2, Problem.bad_join),
+    ("5ms n3 join now", 2, Problem.bad_node),
+    ("9ms n3 join\n5ms n3 crash", 3, Problem.not_joined),
+    ("5ms n3 crash\n5ms n3 join", 2, Problem.not_joined),
+    ("9ms n3 join\n5ms n0 cut n3 1s", 3, Problem.not_joined),
+    ("5ms n3 join\n9ms n4 crash", 3, Problem.not_joined),
+  )
+
+  expect parse("nodes 3\n{lines}") fails bad and bad == BadLine { number, problem }
+}
