@@ -124,6 +124,7 @@ test "a long history of several records has an order too" (
   is_crowded: Bool,
 ) {
   workload = Workload {
+    joins: each(0, 3),
     requests: 300,
     samples,
     writes: 40,

@@ -73,6 +73,14 @@ test "a random run lists its faults, its replays and its checks" with scenarios 
   })
 }
 
+test "a random run may crash more nodes than it starts with, if enough join" with scenarios {
+  with_tool(() => {
+    result = run_command("random 1 --requests 100 --nodes 3 --joins 5 --crashes 7")
+    expect result.exit_code == 0 and result.stdout.contains("ok      no newcomer served")
+    expect result.stdout.count(" asks to join\n") == 5 and result.stdout.count(" crashes\n") == 7
+  })
+}
+
 test "--show chooses how much of the history is printed" with scenarios {
   with_tool(() => {
     for level, detail in Detail.all {
@@ -103,6 +111,7 @@ test "a wrong command line exits with 2" with scenarios {
   (arguments, complaint) = each(
     ("random --nodes 0", "--nodes"),
     ("random --nodes 2 --crashes 2", "must leave at least one node"),
+    ("random --nodes 3 --joins 5 --crashes 8", "must leave at least one node"),
     ("random --requests 1", "more faults than requests"),
     ("random --loss 101", "--loss"),
     ("random --lease 0s", "at least 1ms"),

@@ -2,6 +2,7 @@
 // writing unless it asks for bystanders.
 import cli
 import random
+import ./protocol/node { tick_interval }
 import ./protocol/records { NodeId }
 import ./simulation/network { Conditions, Delay, Percent }
 import ./simulation/scenario { Action, Fault, NodeCount, Scenario, Step, default_lease }
@@ -10,6 +11,7 @@ type SampleCount = Int where it >= 1
 
 pub data Workload {
   nodes: NodeCount = 5,  // how many replicas there are at first
+  joins: Size = 0,  // how many newcomers join later
   requests: Size = 1000,  // how many requests the clients make
   samples: SampleCount = 4,  // how many records they use
   writes: Percent = 10,  // the percentage that are writes, half of them conditional
@@ -26,13 +28,16 @@ pub data Workload {
   loss: Percent = 2,  // the percentage of packets that are lost
   duplicates: Percent = 2,  // the percentage of packets that arrive twice
 }
-  where crashes < nodes, "--crashes must leave at least one node",
+  where crashes < nodes + joins, "--crashes must leave at least one node",
     stalls + crashes + partitions + cuts + freezes <= requests,
     "there are more faults than requests"
 
 pub Workload is cli.Cli
 
 type FaultKind = stall | crash | partition | cut | freeze
+
+// What the generator adds next. A fault comes with a request, and a join doesn't.
+type Turn = request | fault(FaultKind) | join
 
 // A node that a fault has probably put out of the cluster. Clients keep trying it for a while,
 // since that's when it could give a stale answer.
@@ -41,6 +46,8 @@ data Casualty { node: NodeId, tried_until: Duration }
 type Generator {
   workload: Workload,
   rng: random.Rng,
+  turns: List<Turn>,  // those that are left, with the next one last
+  node_count: Size,
   healthy: List<NodeId>,
   spare_nodes: Size,  // how many more can be lost, besides those that are to crash
   casualties: List<Casualty> = [],
@@ -49,25 +56,29 @@ type Generator {
 }
 
 pub fn Workload.scenario(self, seed: Int) -> Scenario {
+  var turns = List<Turn>(), rng = random.stream(seed, 1)
+  turns.grow_by(@stalls, :fault(:stall))
+  turns.grow_by(@crashes, :fault(:crash))
+  turns.grow_by(@partitions, :fault(:partition))
+  turns.grow_by(@cuts, :fault(:cut))
+  turns.grow_by(@freezes, :fault(:freeze))
+  turns.grow_to(@requests, :request)
+  turns.grow_by(@joins, :join)
+  rng.shuffle(edit turns)
+  turns.reverse()
+
   var generator = Generator {
     workload: self,
-    rng: random.stream(seed, 1),
+    rng,
+    turns,
+    node_count: @nodes,
     healthy: List.filled_by(@nodes, id => id),
-    spare_nodes: @nodes - 1 - @crashes,
+    spare_nodes: @nodes + @joins - 1 - @crashes,
   }
 
-  var faults = List<FaultKind?>()  // one for each request
-  faults.grow_by(@stalls, :stall)
-  faults.grow_by(@crashes, :crash)
-  faults.grow_by(@partitions, :partition)
-  faults.grow_by(@cuts, :cut)
-  faults.grow_by(@freezes, :freeze)
-  faults.grow_to(@requests, none)
-  generator.rng.shuffle(edit faults)
-
-  for fault in faults {
+  while generator.turns.pop() is some(turn) {
     generator.now += generator.time_up_to(@max_gap)
-    if fault is some(kind) { generator.add_fault(kind) } else { generator.add_request() }
+    generator.take_turn(turn)
   }
 
   Scenario {
@@ -76,6 +87,24 @@ pub fn Workload.scenario(self, seed: Int) -> Scenario {
     lease: @lease,
     conditions: Conditions { max_delay: @max_delay, loss: @loss, duplicates: @duplicates },
     network_seed: seed,
+  }
+}
+
+fn Generator.take_turn(edit self, turn: Turn) {
+  match turn {
+    :request => @add_request()
+    :join => @add_join()
+    // The only running node mustn't crash, so the crash changes places with the next join.
+    :fault(:crash) if @healthy.size == 1 => {
+      position =
+        @turns.find_last_where(later => later == :join) else panic("the crashes leave a node")
+      @turns[position] = turn
+      @add_join()
+    }
+    :fault(kind) => {
+      node = @healthy[@rng.below(@healthy.size)]
+      @add_fault(kind, node)
+    }
   }
 }
 
@@ -113,13 +142,27 @@ fn Generator.add_request(edit self) {
   @steps.push(Step { at: @now, node, action })
 }
 
+// Few faults would strike a newcomer while it's catching up, so some are brought forward to do so.
+fn Generator.add_join(edit self) {
+  newcomer = @node_count
+  @node_count += 1
+  @healthy.push(newcomer)
+  @steps.push(Step { at: @now, node: newcomer, action: :join })
+
+  if not @happens(25) { return }
+  position = @turns.find_last_where(turn => turn is :fault(_)) else return
+  :fault(kind) = @turns.remove(position) else panic("that turn is a fault")
+  @now += @time_up_to(tick_interval * 2)
+  @add_fault(kind, newcomer)
+}
+
 // The fault strikes at about the time that the node's invalidations land, if it's writing.
-fn Generator.add_fault(edit self, kind: FaultKind) {
-  node = @healthy[@rng.below(@healthy.size)]
+fn Generator.add_fault(edit self, kind: FaultKind, node: NodeId) {
   if @happens(@workload.bystanders) { @add_request() } else { @add_write(node) }
 
   lease = @workload.lease
-  is_long = kind is not :crash | :cut and @spare_nodes > 0 and @rng.chance(0.5)
+  can_spare_it = @spare_nodes > 0 and @healthy.size > 1
+  is_long = kind is not :crash | :cut and can_spare_it and @rng.chance(0.5)
   length = if is_long { lease + @time_up_to(lease * 2) } else { @time_up_to(lease / 2) }
   fault: Fault = match kind {
     :stall => :stall(length)

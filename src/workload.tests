@@ -8,6 +8,7 @@ type ModerateLoss = Int where 0 <= it <= 30
 test "every rule holds, whatever the faults" (
   seed: Int,
   nodes: SmallCluster,
+  joins: Few,
   crashes: Few,
   stalls: Few,
   partitions: Few,
@@ -21,11 +22,12 @@ test "every rule holds, whatever the faults" (
 ) {
   workload = Workload {
     nodes,
+    joins,
     requests: 120,
     samples: 2,
     writes,
     stalls,
-    crashes: min(crashes, nodes - 1),
+    crashes: min(crashes, nodes + joins - 1),
     partitions,
     cuts,
     bystanders,
@@ -74,6 +76,51 @@ test "rivals write one record at one time, and can't reach each other" (seed: In
   expect cut_links(scenario) == [(writer.node, rival.node)]
 }
 
+test "every newcomer joins before it's named, and every crash leaves a node running" (
+  seed: Int,
+  nodes: SmallCluster,
+  joins: Few,
+  spared: Few,
+) {
+  crashes = max(nodes + joins - 1 - spared, 0)
+  workload = Workload { nodes, joins, crashes, requests: 20, cuts: 2, rivals: 50 }
+  var started = Int(nodes), crashed = Set<NodeId>()
+  for step in workload.scenario(seed).steps.sorted_by(step => step.at) {
+    if step.action == :join {
+      expect step.node == started
+      started += 1
+    }
+
+    if step.action == :suffer(:crash) { expect crashed.add(step.node) }
+    if step.action is :suffer(:cut(peer, _)) { expect peer < started }
+    expect step.node < started and crashed.size < started
+  }
+
+  expect started == nodes + joins and crashed.size == crashes
+}
+
+test "joins come on top of the requests" {
+  requests = each(0, 50)
+  history = simulator.run(Workload { ..calm, requests, joins: 3 }.scenario(1))
+  expect history.calls().size == requests and history.survivors.size == 8
+}
+
+test "requests and faults reach newcomers, both while they're catching up and afterwards" {
+  var reached = Set<(Text, Bool)>()
+  for seed in 1..=10 {
+    var has_caught_up = Map<NodeId, Bool>()
+    for entry in simulator.run(Workload { joins: 3 }.scenario(seed)).entries {
+      if entry.event is :admitted(_) { has_caught_up[entry.node] = false }
+      if entry.event is :caught_up(_) { has_caught_up[entry.node] = true }
+      stage = has_caught_up.get(entry.node) else continue
+      if entry.event is :asked(_) { reached.add(("request", stage)) }
+      if entry.event is :suffered(_) { reached.add(("fault", stage)) }
+    }
+  }
+
+  expect reached.size == 4
+}
+
 test "a seed decides the whole history" {
   workload = Workload { requests: 100 }
   expect simulator.run(workload.scenario(1)) == simulator.run(workload.scenario(1))
@@ -94,7 +141,8 @@ test "without faults every request is served, and updates both win and lose" {
 
 test "a survivor answers every request that it gets" (seed: Int) {
   plain = Workload { requests: 150, writes: 30 }
-  workload = each(plain, Workload { ..plain, cuts: 2, bystanders: 30, rivals: 50 })
+  harsh = Workload { ..plain, cuts: 2, bystanders: 30, rivals: 50 }
+  workload = each(plain, harsh, Workload { ..harsh, joins: 3 })
   history = simulator.run(workload.scenario(seed))
   calls = history.calls()
   for entry in history.entries {
