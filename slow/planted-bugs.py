@@ -22,6 +22,16 @@ BUGS = [
      "if stamp == @held.stamp { @make_valid() }", "if stamp <= @held.stamp { @make_valid() }"),
     ("a member is removed a moment early", "membership.stet",
      "member == node or now < @expiries[member]", "member == node or now + 2ms < @expiries[member]"),
+    ("a newcomer serves as soon as it has a lease", "node.stet",
+     "not @is_removed and @has_caught_up()", "not @is_removed"),
+    ("a newcomer counts itself caught up as soon as it's admitted", "node.stet",
+     "{ @stage = :catching_up }", "{ @stage = :caught_up }"),
+    ("a node that's catching up is a donor", "node.stet",
+     "if @has_caught_up() and @view.members.has(newcomer)", "if @view.members.has(newcomer)"),
+    ("a donor needn't know of the newcomer", "node.stet",
+     "if @has_caught_up() and @view.members.has(newcomer)", "if @has_caught_up()"),
+    ("an unreadable copy arrives readable", "replica.stet",
+     "if source.is_valid and source.version", "if source.version"),
 ]
 
 

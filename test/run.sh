@@ -17,5 +17,13 @@ sweep --requests 300 --cuts 5 --bystanders 50 --rivals 50 --crashes 2
 sweep --nodes 4 --requests 40 --max-gap 100ms --lease 40ms --max-delay 15ms \
   --stalls 0 --crashes 0 --partitions 6 --cuts 2 --bystanders 20 --rivals 80
 
+# Newcomers. The second sweep can replace every original node, and the third copies busy records.
+sweep --joins 3
+sweep --nodes 3 --joins 5 --crashes 7
+sweep --nodes 2 --joins 8 --requests 150 --writes 50 --loss 15 --duplicates 15 --max-delay 15ms \
+  --cuts 4 --rivals 50
+
 "$PROGRAM" random --requests 500000 --samples 50000 > out
 "$PROGRAM" random --nodes 60 --crashes 10 > out
+"$PROGRAM" random --requests 500000 --samples 50000 --joins 5 --crashes 5 > out
+"$PROGRAM" random --nodes 1 --joins 60 --crashes 10 > out
