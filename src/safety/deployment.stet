@@ -1,7 +1,7 @@
 // The real nodes and the real membership service, under an adversary that takes the simulator's
 // place. It may deliver anything that was ever sent, any number of times or never, and make
-// requests and ticks when it likes. A crash or a stall is a node that it leaves alone. What's
-// proved here holds for every such run, with any number of nodes.
+// requests, ticks and joins when it likes. A crash or a stall is a node that it leaves alone.
+// What's proved here holds for every such run, with any number of nodes.
 part rules
 
 import /src/protocol/diary { Diary }
@@ -148,6 +148,11 @@ pub fn Deployment.new(node_count: Size, lease: Duration, take sample: Sample) ->
     membership,
     sample,
   }
+}
+
+// Starts an empty newcomer, which asks to be admitted at each tick.
+pub fn Deployment.join(edit self) {
+  @machines.push(Machine { node: Node.newcomer(@machines.size) })
 }
 
 pub fn Deployment.wait(edit self, time: Duration) {

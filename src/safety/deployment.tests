@@ -11,9 +11,14 @@ fn Deployment.settle(edit self, take outputs: List<Output>, reachable: [NodeId])
   var answers = List<Answer>()
   while outputs.pop() is some(output) {
     if output is :answer(_, answer) { answers.push(answer) }
-    :send(recipients, sample, message) = output else continue
+    (recipients, input) = match output {
+      :send(to, sample, message) => (to, Input.message(sample, message))
+      :transfer(to, transfer) => (to, Input.transfer(transfer))
+      else => continue
+    }
+
     for id in recipients {
-      if reachable.has(id) { outputs.append(@deliver(id, :message(sample, message))) }
+      if reachable.has(id) { outputs.append(@deliver(id, input)) }
     }
   }
 
@@ -42,6 +47,23 @@ test "a write waits for a silent node to be removed, which then refuses to read"
   expect world.settle(replays, [0, 1]) == [:written(version.stamp)]
   expect world.ask(1, :read) == [:answer(1, :found(version))]
   expect world.ask(2, :read) == [:answer(2, :refused(:no_lease))]
+}
+
+test "a newcomer takes over a record from the last original node" {
+  var world = Deployment(1, 100ms, "oat")
+  _ = world.ask(0, :write("freezer"))
+  world.join()
+  _ = world.extend_lease(1) + world.extend_lease(0)
+  expect world.ask(1, :read) == [:answer(1, :refused(:not_caught_up))]
+
+  fetch = world.deliver(1, :tick)
+  _ = world.settle(fetch, [0, 1])
+  world.wait(100ms)
+  _ = world.extend_lease(1)
+
+  version = Version { stamp: Stamp { counter: 2, author: 0 }, location: "freezer" }
+  expect world.membership.view.members == Set.of([1])
+  expect world.ask(1, :read) == [:answer(2, :found(version))]
 }
 
 // Half the time this is one of the latest, or no write would get far.
@@ -96,14 +118,19 @@ fn Deployment.recover(edit self, running: [NodeId]) {
 test "whatever the adversary did, the survivors recover and serve each request once" (seed: Int) {
   var rng = random.new(seed), world = Deployment(4, 100ms, "oat")
   var asked_of = Map<RequestId, NodeId>()
-  for _ in 0..400 {
-    id = rng.below(4)
+  join_count = each(0, 3)
+  for move in 0..400 + join_count * 200 {
+    if move % 200 == 50 and world.machines.size < 4 + join_count { world.join() }
+    id = rng.below(world.machines.size)
     world.meddle(id, edit rng)
     if world.requests.size > asked_of.size { asked_of[asked_of.size] = id }
   }
 
   var running = world.membership.view.members.keys()
   rng.shuffle(edit running)
+  donor = running.find_where(id => world.machines[id].node.has_caught_up())
+    else panic("some member should have the records")
+  running.swap(0, donor)
   running.truncate(rng.between(1, running.size))
   world.recover(running)
 
