@@ -1,6 +1,8 @@
 // The words in which a Node's claims tie its inputs and outputs to its replicas' diaries.
 part of node
 
+pub spec data Standing { id: NodeId, view: View }
+
 // All that a node has been given, and each view that it has had.
 pub spec data Given {
   requests: List<Request> = [],
@@ -8,9 +10,11 @@ pub spec data Given {
   views: SpecMap<Size, View> = SpecMap(),  // by epoch
   now: Duration = 0s,                      // when the latest input came
   start: Map<Sample, Diarist> = Map(),     // the replicas as they were then
+  standing: Standing? = none,              // the node as it was then, if it had caught up
+  accepted: Snapshot? = none,              // that input, if it was a snapshot to catch up from
 }
 
-pub spec fn Given.after(self, input: Input, now: Duration, start: Map<Sample, Diarist>) -> Given {
+pub spec fn Given.after(self, input: Input, now: Duration, node: Node) -> Given {
   Given {
     requests: if input is :request(request) { @requests + [request] } else { @requests },
     messages: if input is :message(sample, message) {
@@ -20,7 +24,13 @@ pub spec fn Given.after(self, input: Input, now: Duration, start: Map<Sample, Di
     },
     views: @views,
     now,
-    start,
+    start: node.replicas,
+    standing: if node.has_caught_up() { Standing { id: node.id, view: node.view } } else { none },
+    accepted: if input is :transfer(:snapshot(snapshot)) and node.accepts(snapshot) {
+      snapshot
+    } else {
+      none
+    },
   }
 }
 
@@ -39,12 +49,35 @@ pub spec fn Given.covers(self, sample: Sample, diary: Diary) -> Bool {
     }
 }
 
+// True if a diary that's new since the latest input starts blank in this epoch, and if any new
+// import is the accepted snapshot's copy of this record.
+pub spec fn Given.explains(self, sample: Sample, diary: Diary, epoch: Size) -> Bool {
+  (@start.has(sample) or diary.holdings.has(Holding { epoch, stamp: blank.stamp }))
+    and every imported in diary.imports {
+      diary_of(@start, sample).imports.has(imported)
+        or (imported.epoch == epoch
+          and @accepted is some(snapshot)
+          and snapshot.copies.get(sample) == imported.source)
+    }
+}
+
 pub spec fn diary_of(replicas: Map<Sample, Diarist>, sample: Sample) -> Diary {
   if replicas.get(sample) is some(diarist) { diarist.diary } else { Diary {} }
 }
 
 pub spec fn stamp_of(replicas: Map<Sample, Diarist>, sample: Sample) -> Stamp {
   if replicas.get(sample) is some(diarist) { diarist.replica.held.stamp } else { blank.stamp }
+}
+
+pub spec fn is_snapshot_of(
+  copies: Map<Sample, RecordCopy>,
+  replicas: Map<Sample, Diarist>,
+) -> Bool {
+  (every sample, _ in copies { replicas.has(sample) }) and every sample, diarist in replicas {
+    copies.get(sample) is some(held)
+      and held.version == diarist.replica.held
+      and held.is_valid == (diarist.replica.state == :valid)
+  }
 }
 
 pub spec fn follows(later: Map<Sample, Diarist>, earlier: Map<Sample, Diarist>) -> Bool {
@@ -86,8 +119,14 @@ pub spec fn is_accounted_for(output: Output, replicas: Map<Sample, Diarist>, giv
           or (diary_of(replicas, request.sample).gave(request, answer)
             and is_at_least(answer, stamp_of(given.start, request.sample))))
     }
-    :transfer(_, _) => true
-    :renew(asked_at, _) => asked_at == given.now
+    :transfer(_, :fetch(_)) => true
+    :transfer(_, :snapshot(snapshot)) => given.standing is some(donor)
+      and snapshot.donor == donor.id
+      and snapshot.epoch == donor.view.epoch
+      and donor.view.members.has(snapshot.newcomer)
+      and is_snapshot_of(snapshot.copies, given.start)
+    :renew(asked_at, has_caught_up) =>
+      asked_at == given.now and has_caught_up == (given.standing is not none)
   }
 }
 

@@ -27,7 +27,9 @@ pub spec data Diary {
 // The rules that a replica keeps by itself.
 pub spec fn Diary.is_sound(self, id: Int) -> Bool {
   opaque
-  (every held in @holdings { @views.has(held.epoch) and @has_origin(held) })
+  (every held in @holdings {
+    @views.has(held.epoch) and held.stamp >= blank.stamp and @has_origin(held)
+  })
     and (every early in @holdings {
       every late in @holdings { early.epoch >= late.epoch or early.stamp <= late.stamp }
     })
@@ -36,14 +38,20 @@ pub spec fn Diary.is_sound(self, id: Int) -> Bool {
     and every answer in @answers { @backs(answer) }
 }
 
-// A version is the replica's own, or else it has held it since it heard of it.
+// A version is the replica's own, or else it has held it since it heard of it or copied it.
 pub spec fn Diary.has_origin(self, held: Holding) -> Bool {
-  held.stamp == blank.stamp or @writes.has(held.stamp) or any message in @heard {
-    message.body is :invalidate(version)
-      and version.stamp == held.stamp
-      and message.epoch <= held.epoch
-      and @holdings.has(Holding { ..held, epoch: message.epoch })
-  }
+  held.stamp == blank.stamp
+    or @writes.has(held.stamp)
+    or (any message in @heard {
+      message.body is :invalidate(version) and @has_held_since(held, version, message.epoch)
+    })
+    or any imported in @imports {
+      @has_held_since(held, imported.source.version, imported.epoch)
+    }
+}
+
+pub spec fn Diary.has_held_since(self, held: Holding, version: Version, epoch: Size) -> Bool {
+  version.stamp == held.stamp and epoch <= held.epoch and @holdings.has(Holding { ..held, epoch })
 }
 
 // A replica speaks only of what it holds, and validates that only once every member has
@@ -95,7 +103,8 @@ pub spec fn Diary.wrote(self, version: Version) -> Bool {
 pub spec fn Diary.knows(self, version: Version) -> Bool {
   version == blank
     or @wrote(version)
-    or any message in @heard { message.body == :invalidate(version) }
+    or (any message in @heard { message.body == :invalidate(version) })
+    or any imported in @imports { imported.source.version == version }
 }
 
 pub spec fn Diary.is_update(self, stamp: Stamp) -> Bool {
@@ -111,7 +120,10 @@ pub spec fn Diary.withheld(self, stamp: Stamp) -> Bool {
 pub spec fn Diary.saw_readable(self, stamp: Stamp) -> Bool {
   stamp == blank.stamp
     or (any message in @said { message.body == :validate(stamp) })
-    or any message in @heard { message.body == :validate(stamp) }
+    or (any message in @heard { message.body == :validate(stamp) })
+    or any imported in @imports {
+      imported.source.is_valid and imported.source.version.stamp == stamp
+    }
 }
 
 // True if something newer was validated in one of the replica's own epochs.
@@ -179,6 +191,7 @@ pub type Diarist { pub readonly replica: Replica, pub readonly diary: ProofOnly<
   }
   claim every method { @replica.held.stamp >= old @replica.held.stamp }
   claim every method except [receive] { @diary.heard == old @diary.heard }
+  claim every method except [catch_up] { @diary.imports == old @diary.imports }
   claim every method except [serve] { identical(@diary.writes, old @diary.writes) }
   claim every method except [serve, take_answer] { @writer() == (old self).writer() }
   claim every method except [install] { identical(@diary.views, old @diary.views) }
@@ -220,6 +233,7 @@ pub spec fn Diarist.writer(self) -> Request? {
 pub fn Diarist.new(id: NodeId, view: View) -> Diarist {
   claim result.replica.id == id and identical(result.replica.view, view) and result.writer() is none
   claim result.diary.heard.is_empty() and result.diary.writes.is_empty()
+  claim result.diary.imports.is_empty() and result.replica.held == blank
   claim identical(result.diary.views, SpecMap<Size, View>().with_entry(view.epoch, view))
 
   replica = Replica(id, view)
@@ -294,7 +308,10 @@ pub fn Diarist.install(edit self, view: View) {
 }
 
 pub fn Diarist.catch_up(edit self, source: RecordCopy) {
-  spec imported = Import { epoch: @replica.view.epoch, source }
+  spec imported = Import { epoch: old @replica.view.epoch, source }
+  claim @diary.imports == old @diary.imports + [imported]
+  claim @replica.held.stamp >= source.version.stamp
+
   @replica.catch_up(source)
   @diary =
     proof_only(Diary { ..@diary, imports: @diary.imports + [imported] }.noting(@replica, none))

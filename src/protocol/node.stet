@@ -2,7 +2,7 @@
 // turns each input into outputs, and leaves the clock and the network to its caller.
 part accounts
 
-import ./diary { Diarist, Diary }
+import ./diary { Diarist, Diary, Holding }
 import ./membership { Renewal, View }
 import ./records { Answer, NodeId, RecordCopy, Refusal, Request, RequestId, Sample, Stamp, blank }
 import ./replica { Message, Replica }
@@ -66,10 +66,15 @@ pub type Node {
   claim every _, diarist in @replicas {
     diarist.replica.id == @id and identical(diarist.replica.view, @view)
   }
-  claim @given.views.get(@view.epoch) is some(view) and identical(view, @view)
+  claim if @stage == :applying {
+    @replicas.is_empty()
+  } else {
+    @given.views.get(@view.epoch) is some(view) and identical(view, @view)
+  }
   claim every epoch, _ in @given.views { epoch <= @view.epoch }
   // A replica gets only its own record's messages and requests.
   claim every sample, diarist in @replicas { @given.covers(sample, diarist.diary) }
+  claim every sample, diarist in @replicas { @given.explains(sample, diarist.diary, @view.epoch) }
   claim every sample, queue in @waiting {
     every request in queue { request.sample == sample and @given.requests.has(request) }
   }
@@ -83,6 +88,7 @@ pub type Node {
     identical(@given, old @given)
       and identical(@view, old @view)
       and @lease_until == old @lease_until
+      and @stage == old @stage
       and @is_removed == old @is_removed
   }
 
@@ -127,18 +133,27 @@ pub fn Node.handle(edit self, take input: Input, now: Duration) -> List<Output> 
     identical(@view, old @view)
   }
 
+  // A newcomer learns that it's a member from its first view, and catches up only by taking in
+  // every copy of a snapshot that it accepts.
+  claim (@stage == :applying) == (old @stage == :applying and @view.epoch == old @view.epoch)
+  claim @has_caught_up()
+    == (old @stage == :caught_up or (@given.accepted is not none and not @is_removed))
+  claim if @given.accepted is some(snapshot) and not @is_removed {
+    every sample, source in snapshot.copies { stamp_of(@replicas, sample) >= source.version.stamp }
+  }
+
   // Each output is one that the right replica decided on, for the right request.
   claim @accounts_for(result)
 
   // No write begins in secret, so what's claimed of `:began` holds of every write.
   claim @announces_writes(result)
 
-  spec noted = (old @given).after(old input, now, old @replicas)
+  spec noted = (old @given).after(old input, now, old self)
   claim identical(@given, if @view.epoch > old @view.epoch { noted.entering(@view) } else { noted })
 
   @given = proof_only(noted)
   var outputs = List<Output>()
-  if @is_removed {
+  if @is_removed or (@stage == :applying and input is :request(_) | :message(_, _)) {
     if input is :request(request) { outputs.push(:answer(request.id, :refused(@refusal()))) }
     return outputs
   }
@@ -148,7 +163,6 @@ pub fn Node.handle(edit self, take input: Input, now: Duration) -> List<Output> 
       @waiting.get_or_insert(request.sample, Deque()).push_back(request)
       @advance(request.sample, now, edit outputs)
     }
-    :message(_, _) if @stage == :applying => {}
     :message(sample, message) => {
       if @diarist(sample).receive(message) is some(reply) {
         if reply.body is :acknowledge(_) {
@@ -165,7 +179,10 @@ pub fn Node.handle(edit self, take input: Input, now: Duration) -> List<Output> 
     :transfer(:fetch(newcomer)) => if @has_caught_up() and @view.members.has(newcomer) {
       outputs.push(:transfer([newcomer], :snapshot(@snapshot_for(newcomer))))
     }
-    :transfer(:snapshot(snapshot)) => if @accepts(snapshot) { @catch_up(snapshot, now) }
+    :transfer(:snapshot(snapshot)) => if @accepts(snapshot) {
+      @take_in(snapshot, now)
+      @stage = :caught_up
+    }
     :renewal(:granted(view, until)) => {
       @lease_until = max(@lease_until, until)
       if view.epoch > @view.epoch {
@@ -242,6 +259,7 @@ fn install_everywhere(edit replicas: Map<Sample, Diarist>, view: View) {
   claim every sample, diarist in replicas {
     (old replicas).get(sample) is some(before)
       and diarist.diary.heard == before.diary.heard
+      and diarist.diary.imports == before.diary.imports
       and identical(diarist.diary.writes, before.diary.writes)
       and identical(diarist.diary.views, before.diary.views.with_entry(view.epoch, view))
       and diarist.writer() == before.writer()
@@ -262,6 +280,9 @@ fn Node.next_donors(edit self) -> List<NodeId> {
 }
 
 fn Node.snapshot_for(self, newcomer: NodeId) -> Snapshot {
+  claim result.donor == @id and result.newcomer == newcomer and result.epoch == @view.epoch
+  claim is_snapshot_of(result.copies, @replicas)
+
   var copies = Map<Sample, RecordCopy>()
   for sample, diarist in @replicas { copies[sample] = diarist.replica.record_copy() }
   Snapshot { donor: @id, newcomer, epoch: @view.epoch, copies }
@@ -273,13 +294,20 @@ fn Node.accepts(self, snapshot: Snapshot) -> Bool {
   @stage == :catching_up and snapshot.newcomer == @id and @view.members.has(snapshot.donor)
 }
 
-fn Node.catch_up(edit self, snapshot: Snapshot, now: Duration) {
+fn Node.take_in(edit self, snapshot: Snapshot, now: Duration) {
+  proved require @stage != :applying
+    and @given.accepted is some(accepted)
+    and identical(accepted, snapshot)
+  claim every sample, source in snapshot.copies {
+    stamp_of(@replicas, sample) >= source.version.stamp
+  }
+
+  claim if (old self).announces_writes([]) { @announces_writes([]) }
+
   for sample, source in snapshot.copies {
     @diarist(sample).catch_up(source)
     @update_timeout(sample, now)
   }
-
-  @stage = :caught_up
 }
 
 // Addresses a coordinator's message to the members that need it.
@@ -313,6 +341,7 @@ fn Node.replay(edit self, sample: Str, now: Duration, edit outputs: List<Output>
 
 // Does all that can be done for a record until another input comes.
 fn Node.advance(edit self, sample: Str, now: Duration, edit outputs: List<Output>) {
+  proved require @stage != :applying
   claim if (old self).accounts_for(old outputs) { @accounts_for(outputs) }
   claim if (old self).announces_writes(old outputs) { @announces_writes(outputs) }
   claim if not @may_serve(now) and serves_nobody(old outputs) { serves_nobody(outputs) }
@@ -327,6 +356,7 @@ fn Node.advance(edit self, sample: Str, now: Duration, edit outputs: List<Output
 }
 
 fn Node.finish_write(edit self, sample: Str, edit outputs: List<Output>) {
+  proved require @stage != :applying
   claim if (old self).accounts_for(old outputs) { @accounts_for(outputs) }
   claim if (old self).announces_writes(old outputs) { @announces_writes(outputs) }
   claim if serves_nobody(old outputs) { serves_nobody(outputs) }
@@ -349,6 +379,7 @@ fn Node.finish_write(edit self, sample: Str, edit outputs: List<Output>) {
 
 // Serves the record's oldest request. Returns false if there's none, or if it has to keep waiting.
 fn Node.serve_next(edit self, sample: Str, edit outputs: List<Output>) -> Bool {
+  proved require @stage != :applying
   claim if (old self).accounts_for(old outputs) { @accounts_for(outputs) }
   claim if (old self).announces_writes(old outputs) { @announces_writes(outputs) }
   claim if refuses_nobody(old outputs) { refuses_nobody(outputs) }
