@@ -9,8 +9,13 @@ spec fn validation_of(archive: Archive, id: NodeId, stamp: Stamp) -> Message {
   require id < archive.diaries.size, archive.diaries[id].saw_readable(stamp), stamp != blank.stamp
   claim is_validation(archive, result, stamp)
 
-  messages = archive.diaries[id].said + archive.diaries[id].heard
-  messages.first_where(message => message.body == :validate(stamp)) else never
+  proof what_is_readable_was_validated(archive, id, stamp)
+
+  validator = archive.diaries.first_where(diary => any message in diary.said {
+    message.body == :validate(stamp)
+  }) else never
+
+  validator.said.first_where(message => message.body == :validate(stamp)) else never
 }
 
 // A version is validated only if every member held it in one epoch.
@@ -42,11 +47,24 @@ proof fn validations_only_rise(
   require is_validation(archive, early, first), is_validation(archive, late, second)
   claim early.epoch >= late.epoch or first <= second
 
-  every_member_held(archive, early, first)
   every_member_held(archive, late, second)
 
-  // The later validator was a member in the earlier epoch too, and its version never goes back.
-  prove early.epoch >= late.epoch or is_member(archive.views, late.sender, early.epoch)
+  // Some member of the later epoch had already caught up, and its version never goes back.
+  view = archive.views[late.epoch]
+  prove has_veteran(archive.floors, view)
+  prove every node in view.members {
+    if archive.floors[node] is some(floor)
+        and floor.epoch < late.epoch
+        and early.epoch < late.epoch {
+      first <= second
+    }
+  } by {
+    if archive.floors[node] is some(floor) {
+      prove archive.diaries[node].holdings.has(Holding { epoch: late.epoch, stamp: second })
+      prove floor.stamp <= second
+      held_or_copied(archive, early, first, node, floor, late.epoch)
+    }
+  }
 }
 
 // No version becomes readable between a readable write and the version that it was based on.
@@ -66,13 +84,17 @@ proof fn nothing_is_skipped(
 
   // The author went straight from the base to its write, so it never held a version between them.
   prove archive.diaries[stamp.author].is_proper(stamp, archive.diaries[stamp.author].writes[stamp])
-  if rival.epoch <= validation.epoch {
+  floor = floor_of_author(archive, stamp.author, stamp)
+  if rival.epoch < floor.epoch {
+    copied_before(archive, rival, other, stamp.author, floor)
+  } else if rival.epoch <= validation.epoch {
     held = Holding { epoch: validation.epoch, stamp }
     what_is_held_was_carried(archive, validation.sender, held, rival.epoch)
   }
 }
 
-// Once a member has seen its write overtaken, that write can only be validated with its consent.
+// Once an author has seen its write overtaken, a version between the write's base and the write can
+// only be validated with its consent.
 proof fn overtaken_while_a_member(
   archive: Archive,
   id: NodeId,
@@ -80,21 +102,27 @@ proof fn overtaken_while_a_member(
   validation: Message,
   older: Stamp,
 ) {
-  require id < archive.diaries.size, archive.diaries[id].saw_overtaken(stamp)
-  require is_validation(archive, validation, older), older <= stamp
+  require id < archive.diaries.size,
+    archive.diaries[id].saw_overtaken(stamp),
+    archive.diaries[id].writes.has(stamp)
+  require is_validation(archive, validation, older),
+    archive.diaries[id].writes[stamp].base < older <= stamp
   claim is_member(archive.views, id, validation.epoch)
 
   diary = archive.diaries[id]
+  floor = floor_of_author(archive, id, stamp)
   prove every message in diary.said + diary.heard {
     if diary.overtakes(message, stamp) { is_member(archive.views, id, validation.epoch) }
   } by {
     if message.body is :validate(newer) {
       validations_only_rise(archive, message, newer, validation, older)
+      held_or_copied(archive, validation, older, id, floor, message.epoch)
     }
   }
 }
 
-// A member holds every version that any replica has given as an answer, or a newer one.
+// A member that has caught up holds every version that any replica has given as an answer, or a
+// newer one.
 pub proof fn members_are_up_to_date(
   archive: Archive,
   reader: NodeId,
@@ -103,15 +131,26 @@ pub proof fn members_are_up_to_date(
   answer: Answer,
 ) {
   require reader < archive.diaries.size, is_member(archive.views, reader, archive.views.size - 1)
+  require archive.floors[reader] is not none
   require held >= blank.stamp, every past in archive.diaries[reader].holdings { past.stamp <= held }
   require id < archive.diaries.size, archive.diaries[id].answers.has(answer)
   claim if answer.reached() is some(stamp) { stamp <= held }
 
-  diary = archive.diaries[id]
-  prove every message in diary.said + diary.heard {
-    if message.body is :validate(stamp) { stamp <= held }
+  floor = archive.floors[reader] else never
+  prove floor.stamp <= held
+  prove every message: Message {
+    if was_said(archive.diaries, message) and message.body is :validate(stamp) { stamp <= held }
   } by {
-    if message.body is :validate(stamp) { every_member_held(archive, message, stamp) }
+    if message.body is :validate(stamp) {
+      every_member_held(archive, message, stamp)
+      held_or_copied(archive, message, stamp, reader, floor, archive.views.size - 1)
+    }
+  }
+
+  diary = archive.diaries[id]
+  prove diary.backs(answer)
+  if answer.reached() is some(stamp) and stamp != blank.stamp and diary.saw_readable(stamp) {
+    prove is_validation(archive, validation_of(archive, id, stamp), stamp)
   }
 }
 
@@ -119,6 +158,8 @@ pub proof fn members_are_up_to_date(
 pub proof fn reads_are_real(archive: Archive, id: NodeId, version: Version) {
   require id < archive.diaries.size, archive.diaries[id].answers.has(:found(version))
   claim is_real(archive.diaries, version)
+
+  what_is_known_is_real(archive, id, version)
 }
 
 // No answer shows the record to have reached an update that lost, whether before or after.
@@ -135,9 +176,9 @@ pub proof fn lost_updates_are_never_seen(
 
   own = archive.diaries[author]
   prove own.backs(:lost(lost)) and archive.diaries[id].backs(answer)
-  prove every message in archive.diaries[id].said + archive.diaries[id].heard {
-    message.body != :validate(lost)
-  } by {
+  prove own.is_proper(lost, own.writes[lost]) and lost.author == author
+  if archive.diaries[id].saw_readable(lost) {
+    message = validation_of(archive, id, lost)
     overtaken_while_a_member(archive, author, lost, message, lost)
     prove archive.diaries[message.sender].justifies(message)
     prove message.sender == author

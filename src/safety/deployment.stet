@@ -249,7 +249,7 @@ pub fn Deployment.deliver(edit self, id: NodeId, input: Input) -> List<Output> {
     @requests,
     @sample,
   )
-  @archive = proof_only(@archive.with_diary(id, diary))
+  @archive = proof_only(@archive.with_diary(id, diary, node.view.epoch))
   @machines[id].outputs.extend(outputs)
   prove every output in outputs {
     every machine in before.machines {
