@@ -95,7 +95,7 @@ pub spec fn Node.accounts_for(self, outputs: [Output]) -> Bool {
 }
 
 // True if each write that a replica has begun since the latest input came is among the outputs.
-spec fn Node.announces_writes(self, outputs: [Output]) -> Bool {
+pub spec fn Node.announces_writes(self, outputs: [Output]) -> Bool {
   every sample, diarist in @replicas {
     every stamp, write in diarist.diary.writes {
       diary_of(@given.start, sample).writes.has(stamp)

@@ -52,7 +52,7 @@ spec fn nobody_returns(views: [View]) -> Bool {
   }
 }
 
-proof fn stays_a_member(archive: Archive, node: Int, early: Int, middle: Int, late: Int) {
+pub proof fn stays_a_member(archive: Archive, node: Int, early: Int, middle: Int, late: Int) {
   require is_member(archive.views, node, early), is_member(archive.views, node, late)
   claim if early <= middle <= late { is_member(archive.views, node, middle) }
 

@@ -2,17 +2,21 @@
 // place. It may deliver anything that was ever sent, any number of times or never, and make
 // requests, ticks and joins when it likes. A crash or a stall is a node that it leaves alone.
 // What's proved here holds for every such run, with any number of nodes.
-part rules
+part rules, archiving
 
-import /src/protocol/diary { Diary }
+import /src/protocol/diary { Diary, Import }
 import /src/protocol/membership { Membership, Renewal, View }
 import /src/protocol/node {
-  Input, Node, Output, diary_of, is_accounted_for, serves_nobody, stamp_of,
+  Input, Node, Output, Snapshot, diary_of, is_accounted_for, serves_nobody, stamp_of,
 }
-import /src/protocol/records { Answer, NodeId, Request, RequestId, Sample, Stamp, Version, blank }
+import /src/protocol/records {
+  Answer, NodeId, RecordCopy, Request, RequestId, Sample, Stamp, Version, blank, blank_copy,
+}
+import /src/protocol/replica { Message }
 import ./archive {
-  Archive, is_true_view, lost_updates_are_never_seen, lost_updates_have_rivals,
-  members_are_up_to_date, reads_are_real, updates_skip_nothing, was_said,
+  Archive, Offer, is_current, is_member, is_true_view, lost_updates_are_never_seen,
+  lost_updates_have_rivals, members_are_up_to_date, reads_are_real, some_member_has_caught_up,
+  starts_blank, stays_a_member, updates_skip_nothing, was_said, writes_above,
 }
 
 // A node, and all that it has put on the network or been sent by the service.
@@ -32,11 +36,14 @@ pub type Deployment {
   sample: Sample,
   archive: ProofOnly<Archive>,
 }
-  claim @machines.size == @membership.expiries.size and @now >= 0s and @membership.lease >= 0s
+  claim @now >= 0s and @membership.lease >= 0s
+  claim every id, _ in @membership.expiries { id < @machines.size }
   claim every id, machine in @machines { machine.node.id == id and machine.lead >= 0s }
   claim every machine in @machines {
     every output in machine.outputs {
-      if output is :renew(asked_at, _) { asked_at <= @now + machine.lead }
+      if output is :renew(asked_at, has_caught_up) {
+        asked_at <= @now + machine.lead and (machine.node.has_caught_up() or not has_caught_up)
+      }
     }
   }
   // The service removes a node only after its expiry, and no lease outlasts that, wherever it is.
@@ -44,21 +51,28 @@ pub type Deployment {
     @membership.view.members.has(id) or expiry <= @now
   }
   claim every id, machine in @machines {
-    is_covered(@membership, id, machine.node.view, machine.node.lease_until, machine.lead)
+    is_covered(@membership, id, machine.node.lease_until, machine.lead)
   }
   claim every id, machine in @machines {
     every renewal in machine.renewals {
-      if renewal is :granted(view, until) { is_covered(@membership, id, view, until, machine.lead) }
+      if renewal is :granted(_, until) {
+        @membership.expiries.has(id) and is_covered(@membership, id, until, machine.lead)
+      }
     }
   }
   claim every id, request in @requests { request.id == id }
   // The archive has the service's views and the nodes' diaries, and explains all that's been sent.
   claim @archive.views.size == @membership.view.epoch + 1
     and is_true_view(@archive.views, @membership.view)
+  claim every view in @archive.views {
+    every member in view.members { @membership.expiries.has(member) }
+  }
   claim @archive.diaries.size == @machines.size
-  claim every id, machine in @machines {
-    @archive.diaries.get(id) is some(diary)
-      and identical(diary, diary_of(machine.node.replicas, @sample))
+  claim every machine in @machines { is_archived(@archive, machine.node, @sample) }
+  claim every machine in @machines {
+    every output in machine.outputs {
+      if output is :transfer(_, :snapshot(snapshot)) { was_offered(@archive, snapshot, @sample) }
+    }
   }
   claim every id, machine in @machines {
     every epoch, view in machine.node.given.views {
@@ -120,25 +134,19 @@ proof fn outputs_are_explained(outputs: [Output], node: Node, requests: [Request
   }
 
   claim every output in outputs {
-    if output is :renew(asked_at, _) { asked_at == node.given.now }
+    if output is :renew(asked_at, has_caught_up) {
+      asked_at == node.given.now and has_caught_up == (node.given.standing is not none)
+    }
   }
 }
 
-// True if a grant leaves out none of today's members, and ends before the service gives up on it.
-spec fn is_covered(
-  service: Membership,
-  id: NodeId,
-  view: View,
-  until: Duration,
-  lead: Duration,
-) -> Bool {
-  (every member in service.view.members { view.members.has(member) })
-    and service.expiries.get(id) is some(expiry)
-    and until <= expiry + lead
+// True if a lease ends before the service gives up on it. A node that it hasn't admitted has none.
+spec fn is_covered(service: Membership, id: NodeId, until: Duration, lead: Duration) -> Bool {
+  if service.expiries.get(id) is some(expiry) { until <= expiry + lead } else { until <= 0s }
 }
 
 pub fn Deployment.new(node_count: Size, lease: Duration, take sample: Sample) -> Deployment {
-  require lease >= 0s
+  require node_count >= 1, lease >= 0s
 
   membership = Membership(node_count, lease)
   machines = List.filled_by(node_count, id => Machine { node: Node(id, membership.view, lease) })
@@ -153,6 +161,7 @@ pub fn Deployment.new(node_count: Size, lease: Duration, take sample: Sample) ->
 // Starts an empty newcomer, which asks to be admitted at each tick.
 pub fn Deployment.join(edit self) {
   @machines.push(Machine { node: Node.newcomer(@machines.size) })
+  @archive = proof_only(@archive.with_newcomer())
 }
 
 pub fn Deployment.wait(edit self, time: Duration) {
@@ -171,6 +180,7 @@ pub fn Deployment.hurry(edit self, id: NodeId, time: Duration) {
 pub fn Deployment.renew(edit self, id: NodeId, asked_at: Duration, has_caught_up: Bool) -> Renewal {
   require id < @machines.size, @machines[id].outputs.has(:renew(asked_at, has_caught_up))
 
+  proof some_member_has_caught_up(@archive)
   renewal = @membership.renew(id, asked_at, has_caught_up, @now)
   @machines[id].renewals.push(renewal)
   @archive = proof_only(
@@ -205,8 +215,10 @@ pub fn Deployment.deliver(edit self, id: NodeId, input: Input) -> List<Output> {
   require id < @machines.size
   proved require @may_deliver(id, input)
 
-  // A node that has been removed serves nobody, whether or not it has heard.
-  claim @membership.view.members.has(id) or serves_nobody(result)
+  // A node that has been removed serves nobody, whether or not it has heard. Nor does a newcomer
+  // that hasn't caught up.
+  claim (@membership.view.members.has(id) and (old @machines)[id].node.has_caught_up())
+    or serves_nobody(result)
 
   // A read is no older than any answer so far, and a write that begins is newer.
   claim every output in result {
@@ -216,6 +228,7 @@ pub fn Deployment.deliver(edit self, id: NodeId, input: Input) -> List<Output> {
   }
 
   spec before = self
+  proof what_is_delivered_was_archived(self, id, input)
 
   if input is :request(request) { @requests.push(request) }
   outputs = @machines[id].node.handle(input, @now + @machines[id].lead)
@@ -223,8 +236,7 @@ pub fn Deployment.deliver(edit self, id: NodeId, input: Input) -> List<Output> {
   // The node's new diary of the record can take the place of its old one in the archive.
   spec node = @machines[id].node
   spec diary = diary_of(node.replicas, @sample)
-  prove diary.extends(@archive.diaries[id]) and diary.is_sound(id)
-  prove node.given.covers(@sample, diary)
+  prove diary.extends(@archive.diaries[id])
   prove every request in node.given.requests { @requests.get(request.id) == request }
   prove every given in node.given.messages {
     given.0 != @sample or was_said(@archive.diaries, given.1)
@@ -249,7 +261,7 @@ pub fn Deployment.deliver(edit self, id: NodeId, input: Input) -> List<Output> {
     @requests,
     @sample,
   )
-  @archive = proof_only(@archive.with_diary(id, diary, node.view.epoch))
+  @archive = proof_only(after_input(@archive, before.machines[id].node, node, outputs, @sample))
   @machines[id].outputs.extend(outputs)
   prove every output in outputs {
     every machine in before.machines {

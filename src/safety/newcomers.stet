@@ -250,3 +250,9 @@ spec fn floor_of_author(archive: Archive, id: NodeId, stamp: Stamp) -> Holding {
 
   archive.floors[id] else never
 }
+
+pub proof fn some_member_has_caught_up(archive: Archive) {
+  claim every view in archive.views {
+    any node in view.members { archive.floors[node] is not none }
+  }
+}

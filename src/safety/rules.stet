@@ -150,13 +150,51 @@ pub proof fn updates_only_lose_to_rivals(world: Deployment, update: RequestId, s
   }
 }
 
-// Rule 6. While a node's lease runs by its own clock, it's a member, and is in every node's view.
+// Rule 6. While a node's lease runs by its own clock, it's a member, and is in every node's view,
+// unless that view is from before it joined. An original node is in the first view, so in them all.
 pub proof fn leaseholders_are_in_every_view(world: Deployment, id: NodeId) {
   require id < world.machines.size
   require world.now + world.machines[id].lead < world.machines[id].node.lease_until
 
   claim world.membership.view.members.has(id)
-  claim every machine in world.machines { machine.node.view.members.has(id) }
+  claim every machine in world.machines {
+    every joined in 0..=machine.node.view.epoch {
+      if machine.node.stage != :applying and is_member(world.archive.views, id, joined) {
+        machine.node.view.members.has(id)
+      }
+    }
+  } by {
+    stays_a_member(world.archive, id, joined, machine.node.view.epoch, world.membership.view.epoch)
+  }
+}
+
+// Rules 8 and 9. A member that has caught up holds at least what any client has been told of,
+// whoever told it and wherever that node is now. `deliver` claims that no other node serves
+// anybody.
+pub proof fn nothing_told_is_lost(world: Deployment, id: NodeId, stamp: Stamp) {
+  require world.membership.view.members.has(id), world.machines[id].node.has_caught_up()
+  require world.has_shown(stamp)
+  claim stamp_of(world.machines[id].node.replicas, world.sample) >= stamp
+
+  (other, answer) = answer_showing(world, stamp)
+  held = copy_of(world.machines[id].node, world.sample).version.stamp
+  members_are_up_to_date(world.archive, id, held, other, answer)
+}
+
+// Newcomers never push out the last node that has the records, though it may have crashed.
+pub proof fn some_member_has_the_records(world: Deployment) {
+  claim any id in world.membership.view.members { world.machines[id].node.has_caught_up() }
+
+  some_member_has_caught_up(world.archive)
+}
+
+pub proof fn removed_nodes_stay_out(world: Deployment, id: NodeId, joined: Size, epoch: Size) {
+  require is_member(world.archive.views, id, joined), joined <= epoch <= world.membership.view.epoch
+  claim is_member(world.archive.views, id, epoch) or not world.membership.view.members.has(id)
+
+  if world.membership.view.members.has(id) {
+    stays_a_member(world.archive, id, joined, epoch, world.membership.view.epoch)
+  }
 }
 
 // The rest are steps toward those.
@@ -206,11 +244,15 @@ proof fn new_output_is_in_order(
 
   require is_accounted_for(later, node.replicas, node.given)
   require identical(node.given.start, before.machines[id].node.replicas)
-  require before.membership.view.members.has(id) or serves_nobody([later])
+
+  spec may_serve =
+    before.membership.view.members.has(id) and before.machines[id].node.has_caught_up()
+
+  require may_serve or serves_nobody([later])
 
   claim after.is_in_order(earlier, later)
 
-  if before.membership.view.members.has(id)
+  if may_serve
       and earlier is :answer(first, answer)
       and answer is not :refused(_)
       and after.request(first) is not none {
