@@ -275,9 +275,7 @@ proof fn what_is_held_was_carried(archive: Archive, id: NodeId, held: Holding, e
 
   diary = archive.diaries[id]
   prove is_member(archive.views, id, held.epoch) and diary.has_origin(held)
-  prove every earlier in diary.holdings {
-    earlier.epoch > epoch or is_member(archive.views, id, epoch)
-  } by {
+  if diary.holdings.first_where(earlier => earlier.epoch <= epoch) is some(earlier) {
     prove is_member(archive.views, id, earlier.epoch)
     stays_a_member(archive, id, earlier.epoch, epoch, held.epoch)
   }

@@ -263,6 +263,10 @@ pub fn Deployment.deliver(edit self, id: NodeId, input: Input) -> List<Output> {
   )
   @archive = proof_only(after_input(@archive, before.machines[id].node, node, outputs, @sample))
   @machines[id].outputs.extend(outputs)
+  prove every machine in @machines { is_archived(@archive, machine.node, @sample) }
+  prove every output in outputs { is_accounted_for(output, node.replicas, node.given) }
+  prove (@membership.view.members.has(id) and before.machines[id].node.has_caught_up())
+    or serves_nobody(outputs)
   prove every output in outputs {
     every machine in before.machines {
       every earlier in machine.outputs { @is_in_order(earlier, output) }
