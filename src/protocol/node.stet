@@ -17,7 +17,12 @@ const replay_timeout = 60ms
 
 // All of a donor's copies at one instant, when it had caught up and had the newcomer in its view.
 // From then on, the donor acknowledges no write that can finish without the newcomer.
-pub data Snapshot { donor: NodeId, newcomer: NodeId, epoch: Size, copies: Map<Sample, RecordCopy> }
+pub data Snapshot {
+  donor: NodeId,
+  newcomer: NodeId,
+  epoch: Size,
+  copies: Frozen<Map<Sample, RecordCopy>>,
+}
 
 pub type Transfer = fetch(newcomer: NodeId) | snapshot(Snapshot)
 
@@ -285,7 +290,7 @@ fn Node.snapshot_for(self, newcomer: NodeId) -> Snapshot {
 
   var copies = Map<Sample, RecordCopy>()
   for sample, diarist in @replicas { copies[sample] = diarist.replica.record_copy() }
-  Snapshot { donor: @id, newcomer, epoch: @view.epoch, copies }
+  Snapshot { donor: @id, newcomer, epoch: @view.epoch, copies: Frozen.of(copies) }
 }
 
 // The epochs needn't match, so other joins hold nobody up. But a donor that has been removed may

@@ -110,7 +110,12 @@ fn admitted_newcomer() -> Node {
 }
 
 fn oat_from_n1(held: RecordCopy, epoch: Size = 1, newcomer: NodeId = 3) -> Transfer {
-  :snapshot(Snapshot { donor: 1, newcomer, epoch, copies: Map.of_pairs([("oat", held)]) })
+  :snapshot(Snapshot {
+    donor: 1,
+    newcomer,
+    epoch,
+    copies: Frozen.of(Map.of_pairs([("oat", held)])),
+  })
 }
 
 const readable = RecordCopy { version: by_n0, is_valid: true }
