@@ -267,13 +267,6 @@ pub fn Deployment.deliver(edit self, id: NodeId, input: Input) -> List<Output> {
   prove every output in outputs { is_accounted_for(output, node.replicas, node.given) }
   prove (@membership.view.members.has(id) and before.machines[id].node.has_caught_up())
     or serves_nobody(outputs)
-  prove every output in outputs {
-    every machine in before.machines {
-      every earlier in machine.outputs { @is_in_order(earlier, output) }
-    }
-  } by {
-    new_output_is_in_order(before, self, id, machine.node.id, earlier, output)
-  }
-
+  proof new_outputs_are_in_order(before, self, id, outputs)
   outputs
 }

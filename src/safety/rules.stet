@@ -35,6 +35,12 @@ spec fn Deployment.expects(self, id: RequestId, version: Stamp) -> Bool {
     and expected == version
 }
 
+spec fn Deployment.may_serve(self, id: NodeId) -> Bool {
+  @membership.view.members.has(id)
+    and @machines.get(id) is some(machine)
+    and machine.node.has_caught_up()
+}
+
 // Rule 2, which `deliver` claims of each new output and each earlier one.
 spec fn Deployment.is_in_order(self, earlier: Output, later: Output) -> Bool {
   :answer(first, answer) = earlier else return true
@@ -228,6 +234,29 @@ proof fn writes_were_requested(world: Deployment, author: NodeId, stamp: Stamp) 
   prove world.machines[author].node.given.covers(world.sample, world.archive.diaries[author])
 }
 
+proof fn new_outputs_are_in_order(
+  before: Deployment,
+  after: Deployment,
+  id: NodeId,
+  outputs: [Output],
+) {
+  require before.sample == after.sample, before.requests.is_prefix_of(after.requests)
+  require id < before.machines.size, id < after.machines.size
+
+  spec node = after.machines[id].node
+
+  require node.accounts_for(outputs), identical(node.given.start, before.machines[id].node.replicas)
+  require before.may_serve(id) or serves_nobody(outputs)
+
+  claim every output in outputs {
+    every machine in before.machines {
+      every earlier in machine.outputs { after.is_in_order(earlier, output) }
+    }
+  } by {
+    new_output_is_in_order(before, after, id, machine.node.id, earlier, output)
+  }
+}
+
 proof fn new_output_is_in_order(
   before: Deployment,
   after: Deployment,
@@ -244,15 +273,11 @@ proof fn new_output_is_in_order(
 
   require is_accounted_for(later, node.replicas, node.given)
   require identical(node.given.start, before.machines[id].node.replicas)
-
-  spec may_serve =
-    before.membership.view.members.has(id) and before.machines[id].node.has_caught_up()
-
-  require may_serve or serves_nobody([later])
+  require before.may_serve(id) or serves_nobody([later])
 
   claim after.is_in_order(earlier, later)
 
-  if may_serve
+  if before.may_serve(id)
       and earlier is :answer(first, answer)
       and answer is not :refused(_)
       and after.request(first) is not none {
