@@ -223,24 +223,6 @@ proof fn nothing_is_undone(
     }
   }
 
-  prove every id, diary in past.diaries {
-    every stamp: Stamp {
-      every epoch: Int {
-        if has_passed(diary, past.epochs[id], epoch, stamp) {
-          has_passed(diaries[id], epochs[id], epoch, stamp)
-        }
-      }
-    }
-  }
-
-  prove every stamp: Stamp {
-    every epoch: Int {
-      if is_closed(past.views, past.diaries, past.epochs, epoch, stamp) {
-        is_closed(views, diaries, epochs, epoch, stamp)
-      }
-    }
-  }
-
   prove every source: RecordCopy {
     if is_true_copy(past.diaries, source) { is_true_copy(diaries, source) }
   }
@@ -252,8 +234,6 @@ proof fn what_is_said_is_traced(archive: Archive, message: Message) {
 
   if message.body is :invalidate(version) {
     held = Holding { epoch: message.epoch, stamp: version.stamp }
-    prove archive.diaries[message.sender].justifies(message)
-    what_is_known_is_real(archive, message.sender, version)
     prove every epoch in 0..=message.epoch {
       is_carried(archive.views, archive.diaries, archive.floors, version.stamp, epoch)
     } by {
@@ -275,13 +255,16 @@ proof fn what_is_held_was_carried(archive: Archive, id: NodeId, held: Holding, e
 
   diary = archive.diaries[id]
   prove is_member(archive.views, id, held.epoch) and diary.has_origin(held)
+
+  // If the node was there by that epoch, it's still a member, and can carry the version itself.
   if diary.holdings.first_where(earlier => earlier.epoch <= epoch) is some(earlier) {
     prove is_member(archive.views, id, earlier.epoch)
+
+    // Nobody leaves and comes back.
     stays_a_member(archive, id, earlier.epoch, epoch, held.epoch)
   }
 
   if diary.writes.has(held.stamp) and archive.floors[id] is some(floor) {
-    prove held.stamp.author == id
     stays_a_member(archive, id, floor.epoch, epoch, held.epoch)
   }
 }

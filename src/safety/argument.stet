@@ -51,7 +51,7 @@ proof fn validations_only_rise(
 
   // Some member of the later epoch had already caught up, and its version never goes back.
   view = archive.views[late.epoch]
-  prove has_veteran(archive.floors, view)
+  prove has_veteran(archive.floors, view)  // That member is the view's veteran.
   prove every node in view.members {
     if archive.floors[node] is some(floor)
         and floor.epoch < late.epoch
@@ -60,8 +60,6 @@ proof fn validations_only_rise(
     }
   } by {
     if archive.floors[node] is some(floor) {
-      prove archive.diaries[node].holdings.has(Holding { epoch: late.epoch, stamp: second })
-      prove floor.stamp <= second
       held_or_copied(archive, early, first, node, floor, late.epoch)
     }
   }
@@ -137,7 +135,6 @@ pub proof fn members_are_up_to_date(
   claim if answer.reached() is some(stamp) { stamp <= held }
 
   floor = archive.floors[reader] else never
-  prove floor.stamp <= held
   prove every message: Message {
     if was_said(archive.diaries, message) and message.body is :validate(stamp) { stamp <= held }
   } by {
@@ -158,8 +155,6 @@ pub proof fn members_are_up_to_date(
 pub proof fn reads_are_real(archive: Archive, id: NodeId, version: Version) {
   require id < archive.diaries.size, archive.diaries[id].answers.has(:found(version))
   claim is_real(archive.diaries, version)
-
-  what_is_known_is_real(archive, id, version)
 }
 
 // No answer shows the record to have reached an update that lost, whether before or after.

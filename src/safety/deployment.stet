@@ -236,7 +236,6 @@ pub fn Deployment.deliver(edit self, id: NodeId, input: Input) -> List<Output> {
   // The node's new diary of the record can take the place of its old one in the archive.
   spec node = @machines[id].node
   spec diary = diary_of(node.replicas, @sample)
-  prove diary.extends(@archive.diaries[id])
   prove every request in node.given.requests { @requests.get(request.id) == request }
   prove every given in node.given.messages {
     given.0 != @sample or was_said(@archive.diaries, given.1)

@@ -164,14 +164,12 @@ proof fn offers_close_earlier_epochs(archive: Archive, offer: Offer, epoch: Int,
   require archive.offers.has(offer), 0 <= epoch < offer.epoch, stamp >= offer.source.version.stamp
   claim is_closed(archive.views, archive.diaries, archive.epochs, epoch, stamp)
 
-  prove is_true_offer(archive.views, archive.diaries, archive.epochs, archive.floors, offer)
-
+  // The donor either copied all of that epoch's writes in its turn, or was a member then.
   if archive.floors[offer.donor] is some(floor) {
     if epoch < floor.epoch {
       prove is_closed(archive.views, archive.diaries, archive.epochs, epoch, floor.stamp)
     } else {
       stays_a_member(archive, offer.donor, floor.epoch, epoch, offer.epoch)
-      prove has_passed(archive.diaries[offer.donor], archive.epochs[offer.donor], epoch, stamp)
     }
   }
 }

@@ -190,8 +190,6 @@ pub proof fn nothing_told_is_lost(world: Deployment, id: NodeId, stamp: Stamp) {
 // Newcomers never push out the last node that has the records, though it may have crashed.
 pub proof fn some_member_has_the_records(world: Deployment) {
   claim any id in world.membership.view.members { world.machines[id].node.has_caught_up() }
-
-  some_member_has_caught_up(world.archive)
 }
 
 pub proof fn removed_nodes_stay_out(world: Deployment, id: NodeId, joined: Size, epoch: Size) {
