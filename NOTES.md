@@ -62,4 +62,6 @@
   unreadable copy then fails rule 7's check.
 - A run takes time in proportion to the time that it simulates, and keeps its whole history in
   memory, which is about 750 bytes for each request with the default options. That includes every
-  repeated invalidation, so 5,000 writes that wait out a lease of 10s take about 800 MB.
+  repeated invalidation, so 5,000 writes that wait out a lease of 10s take about 800 MB. It
+  also includes each copy of the records, and the replays that each new epoch starts, so
+  `--nodes 1 --joins 300` takes about a minute and 8 GB.

@@ -4,7 +4,8 @@ Replicas of a laboratory's sample locations under the Hermes protocol, with a si
 to break them. Any replica answers reads from its own copy. To write, it invalidates every other
 member's copy with the new value and timestamp, waits for their acknowledgments, and then marks the
 value readable. If it stalls or crashes on the way, it's removed once its lease (its permission to
-read) has expired, and a survivor replays the write.
+read) has expired, and a survivor replays the write. A newcomer can take its place: it joins empty,
+copies the records from a member while the others go on serving, and refuses clients until then.
 
 Each run prints its history, lists the replayed writes, and checks the rules in [NOTES.md](NOTES.md).
 
@@ -13,8 +14,10 @@ Each run prints its history, lists the replayed writes, and checks the rules in 
     stet build
     tmp/main run examples/crashed-writer.txt
     tmp/main run examples/competing-updates.txt --show messages
+    tmp/main run examples/replaced-nodes.txt
     tmp/main random 7 --nodes 7 --crashes 2 --loss 10
     tmp/main sweep 1 1000 --samples 1 --writes 50
+    tmp/main sweep 1 1000 --nodes 3 --joins 5 --crashes 7
 
 `random` makes a scenario from a seed, and `sweep` makes one for each seed in a range. The same
 seed and options always give the same run, and `random --help` lists the options. The exit code is
@@ -23,7 +26,8 @@ seed and options always give the same run, and `random --help` lists the options
 By default, each fault strikes a node that has just been asked to write. `--cuts` adds links that go
 down between two nodes, `--bystanders` aims some faults at any node, and `--rivals` gives some of
 those writers a rival that writes the same record from beyond a cut link. `--requests` counts
-such a pair as one request.
+such a pair as one request. `--joins` starts newcomers at drawn times, and about a quarter of them
+are struck by one of the faults just after they ask to join.
 
 The first run's report includes these lines:
 
@@ -35,7 +39,8 @@ The first run's report includes these lines:
     Replayed writes
       barley-17 v2.n0 (freezer-B): replayed by n1, n2; finished by n1 at 104.0ms
 
-`v2.n0` is a version: its counter is 2 and its author is node n0. Every record starts at `v0`.
+`v2.n0` is a version: its counter is 2 and its author is node n0. Every record starts at `v0`. With
+`--show messages`, a newcomer's request for the records is a `FETCH`, and the reply is a `COPY`.
 
 ## Scripts
 
@@ -49,6 +54,7 @@ word that begins with `#` starts a comment, so `shelf#2` is a name. Packets take
 | `write SAMPLE LOCATION` | A plain write, which never loses. |
 | `update SAMPLE LOCATION if VERSION` | A conditional update. It's *outdated* if the record is at another version, and *lost* if a concurrent write beats it. |
 | `update SAMPLE LOCATION` | The same, on the newest version that any client has been told of. |
+| `join` | An empty newcomer starts. It takes the next unused number, and no earlier step may name it. |
 | `crash` | The node stops for good. |
 | `stall TIME` | It pauses, and then handles all that arrived meanwhile. |
 | `isolate TIME` | It can reach neither the other nodes nor the membership service. |
@@ -58,8 +64,8 @@ word that begins with `#` starts a comment, so `shelf#2` is a name. Packets take
 ## What's proved
 
 These hold for the real nodes and the real membership service, with any number of nodes and records,
-however messages are lost, repeated or reordered, and whoever stalls, crashes or is removed. Start
-with src/safety/rules.stet. The numbers are those of the rules in NOTES.md.
+however messages are lost, repeated or reordered, and whoever joins, stalls, crashes or is removed.
+Start with src/safety/rules.stet. The numbers are those of the rules in NOTES.md.
 
 1. A replica never answers from an invalidated copy.
 2. A read never returns something older than a write or a read that has already been answered, and
@@ -70,8 +76,13 @@ with src/safety/rules.stet. The numbers are those of the rules in NOTES.md.
    version that it was based on.
 5. A read returns the blank record or what a client asked to write to that record, and never a
    version that was reported lost. An update is only reported lost once a newer write has begun.
-6. While a node's lease runs, it's a member and is in every node's view. A node that has been
-   removed neither reads nor begins a write, and one with a lease refuses nobody.
+6. While a node's lease runs, it's a member and is in every node's view, unless that view is from
+   before it joined. A node that has been removed stays out, and neither reads nor begins a write.
+   One that has caught up and has a lease refuses nobody.
+7. (This one is only tested.)
+8. A newcomer neither reads nor begins a write until it has caught up.
+9. Every member that has caught up holds each record at least as new as any client has been told of,
+   whichever nodes are gone. There's always such a member, though it may have crashed.
 
 It's also proved that each answer suits the request that it names, that each replica gets only its
 own record's messages, and that a node's view only moves forward and reaches all its replicas.
@@ -79,24 +90,27 @@ own record's messages, and that a node's view only moves forward and reaches all
 The proofs stop at `Node.handle` and `Membership.renew`. They assume that whatever calls those gives
 each request a new id, delivers only what was sent, and takes a renewal only to the node that it's
 for. They also assume that the clocks start together, and that no node's runs slower than the
-service's, which is what `freeze` breaks. They don't rule out a node that panics, or one that never
-answers.
+service's, which is what `freeze` breaks. They don't rule out a node that panics, one that never
+answers, or a newcomer that never catches up.
 
 ## What's only tested
 
 - That the simulator meets those assumptions.
 - Rule 7: that writes finish, that the survivors end up agreeing, and that they answer every request.
+- That a newcomer does catch up, how soon, and that it refuses each request until then.
 - That no request is carried out or answered twice, and that a refused one had no effect.
-- That no node panics. This and the two points above are also tried with packets that come very late, many
-  times, or to the wrong node.
+- That no node panics. This and the three points above are also tried, apart from the timing, with
+  packets that come very late, many times, or to the wrong node.
 - That each record behaves as a single copy would. Histories of 300 requests are searched for an
   order that explains them, in which each lost update needs a rival that overlaps it.
 - The checker, the workload, the script reader and the report.
 
-Each run also checks its own history against all seven rules, and test/run.sh does so for 2,500
-seeds. slow/planted-bugs.py, which the gate doesn't run, confirms that those sweeps notice four
-planted bugs, two of them about epochs. A sweep with the default options rarely notices those two,
-and no sweep has noticed a replica that accepts messages from a newer epoch, which the proofs refuse.
+Each run also checks its own history against rules 1 to 7, and rule 8 if a node joins. Rule 7's check
+covers rule 9. test/run.sh does so for 4,000 seeds, 1,500 of them with joins. slow/planted-bugs.py,
+which the gate doesn't run, confirms that those sweeps notice nine planted bugs. Five are about
+newcomers, including one that serves too early, and two are about epochs. A sweep with the default
+options rarely notices those two. No sweep has noticed a replica that accepts messages from a newer
+epoch, or a newcomer that copies from a node that has been removed, and the proofs refuse both.
 
 ## Where things are
 
@@ -104,4 +118,5 @@ and no sweep has noticed a replica that accepts messages from a newer epoch, whi
   replica.stet. diary.stet and accounts.stet record what they do, for the proofs alone.
 - src/simulation has the network and the simulator, and src/checker.stet judges their history.
 - src/safety has the rest of the proof. deployment.stet puts the real nodes under an adversary,
-  argument.stet says why the protocol is safe, and rules.stet has what clients can rely on.
+  argument.stet says why the protocol is safe, newcomers.stet why catching up is, and rules.stet has
+  what clients can rely on.

@@ -158,6 +158,8 @@ pub fn Node.handle(edit self, take input: Input, now: Duration) -> List<Output> 
 
   @given = proof_only(noted)
   var outputs = List<Output>()
+
+  // A replica needs a view, so a node that's still applying mustn't make any.
   if @is_removed or (@stage == :applying and input is :request(_) | :message(_, _)) {
     if input is :request(request) { outputs.push(:answer(request.id, :refused(@refusal()))) }
     return outputs
