@@ -42,7 +42,8 @@
   members each time. One that has caught up, and knows of the newcomer, sends all its copies,
   readable or not. The newcomer takes the first that come from a node that's still in its view.
 - A newcomer catches up if it stays a member and one that has caught up survives. Without faults
-  that takes at most 100ms, unless `--max-delay` is above 15ms. It begins no epoch, and isn't a replay.
+  that takes at most 100ms, unless `--max-delay` is above 15ms. Catching up begins no epoch, and
+  copying a record isn't a replay.
 - A newcomer that hasn't heard of its removal may still take the records, but has no lease to serve.
 - Only a renewal from a member that has caught up removes expired members, so the last such member
   is never removed. No majority is needed: one survivor carries on alone.
