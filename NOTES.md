@@ -1,10 +1,11 @@
 # Notes
 
 ## Open questions
-- **May all the records travel in one packet?** They do, since the simulated network has no limit on
-  a packet's size. A real deployment would send them in pieces, and would take longer over many.
-- **May a drawn crash strike the only node that has caught up?** It may, if a newcomer is running,
-  since only the last running node is spared. Such a run usually has no survivors, and so passes.
+- **What should a client hear if its time runs out after its update has begun?** The ticket says
+  `lost`, but the update has been sent by then, and any survivor may still finish it. A read would
+  then return an update whose client was told that it lost, against rule 5. So such an update doesn't
+  run out of time: it gets its true answer late, or none if its node crashes or is removed first.
+  Answering on time would take a new answer, such as "outcome unknown".
 
 ## Rules that must always hold
 1. A replica never answers from an invalidated copy.
@@ -18,19 +19,26 @@
    told of.
 9. No completed write is lost while a member that has caught up survives, even once every original
    node is gone.
+10. No request runs out of time early, or is answered twice.
 
 ## Other rules
 - Where Hermes's usual rules would break rule 4 or 5, the rule wins. That makes two differences:
   - A replica doesn't acknowledge a write that's older than the one it holds, even a plain write.
     Otherwise that write could become readable between a conditional update and the version that
     the update was based on. An overtaken plain write still succeeds, once a newer one is readable.
-  - An author doesn't report that its conditional update lost until a newer write is readable, and
-    doesn't acknowledge replays of the update meanwhile. Otherwise a replay could finish an update
-    whose client had been told that it lost.
+  - Once a conditional update has begun, its author doesn't report that it lost until a newer write
+    is readable, even if its time is up, and doesn't acknowledge replays of the update meanwhile.
+    Otherwise a replay could finish an update whose client had been told that it lost.
 - One service decides the membership. It never fails, though its messages can be lost or late.
 - A node serves each record's requests in order, and they wait while its copy is invalid.
 - A node without a lease refuses its requests, including those that were waiting. A write that has
   already begun is never refused: it may take effect even if its client never gets an answer.
+- A read or an update may have a time limit, which counts on the node's own clock from when it gets
+  the request. A stalled node gets it on waking.
+- At every multiple of 10ms, a running node gives up on each waiting request whose time is up, in the
+  order asked. A read is then refused and an update is lost, and neither has had any effect. Until
+  then it's handled like any other, even past its time. Other refusals come first, and the remaining
+  requests keep their order.
 - Nodes ask to renew their leases every 10ms. A coordinator repeats an invalidation after 20ms, and
   a follower replays one after 60ms, or as soon as the membership changes.
 - A newcomer asks to join at once, and then at every multiple of 10ms. Its first request to arrive
@@ -41,6 +49,7 @@
 - Every 10ms, such a newcomer asks for the records: first the oldest member, and then twice as many
   members each time. One that has caught up, and knows of the newcomer, sends all its copies,
   readable or not. The newcomer takes the first that come from a node that's still in its view.
+- All the records travel in one packet.
 - A newcomer catches up if it stays a member and one that has caught up survives. Without faults
   that takes at most 100ms, unless `--max-delay` is above 15ms. Catching up begins no epoch, and
   copying a record isn't a replay.
@@ -49,7 +58,9 @@
   is never removed. No majority is needed: one survivor carries on alone.
 - The survivors are the live members that have caught up. A run with none passes. If there is one,
   a live member that's still catching up fails rule 7's check.
-- Joins aren't counted among `--requests`. No drawn crash strikes the only running node.
+- Joins aren't counted among `--requests`. No drawn crash strikes the only running node, but one may
+  strike the only node that has caught up.
+- `--deadline` gives its time to every read and update, and changes nothing else that's drawn.
 - Rule 6's check goes by the removed node's own clock, and counts a lease that's still on its way. So
   a node that's removed because of a `freeze` fails it, even if no client asks that node anything.
 - A script's lines may be in any order. Those with equal times run in the order written, after any
