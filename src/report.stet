@@ -1,7 +1,7 @@
 // Puts a run into words.
 import ./checker { Rule, Violation }
 import ./protocol/node { Transfer }
-import ./protocol/records { Answer, NodeId, Request, Version }
+import ./protocol/records { Answer, NodeId, Operation, Request, Version }
 import ./protocol/replica { Message }
 import ./replays { Replay }
 import ./simulation/history { Call, Event, History }
@@ -51,7 +51,7 @@ fn describe_event(event: Event, calls: [Call]) -> Text {
   match event {
     :asked(request) => "is asked #{request.id}: {describe_request(request)}"
     :began(id, stamp) => "begins #{id} as {stamp}"
-    :answered(id, answer) => "answers #{id}: {describe_answer(calls[id].request.sample, answer)}"
+    :answered(id, answer) => "answers #{id}: {describe_answer(calls[id].request, answer)}"
     :sent(to, sample, message) => "sends {describe_message(sample, message)} to {node_names(to)}"
     :received(sample, message) => "gets {describe_message(sample, message)} from n{message.sender}"
     :sent_transfer(to, transfer) => "sends {describe_transfer(transfer)} to {node_names(to)}"
@@ -73,7 +73,8 @@ fn describe_request(request: Request) -> Text {
   }
 }
 
-fn describe_answer(sample: Str, answer: Answer) -> Text {
+fn describe_answer(request: Request, answer: Answer) -> Text {
+  sample = request.sample
   match answer {
     :found(version) => "found {describe_version(sample, version)}"
     :written(stamp) => "wrote {sample} {stamp}"
@@ -81,6 +82,7 @@ fn describe_answer(sample: Str, answer: Answer) -> Text {
     :lost(stamp) => "{sample} {stamp} lost to a concurrent write"
     :refused(:no_lease) => "refused, for want of a lease"
     :refused(:not_caught_up) => "refused, as it hasn't caught up"
+    :refused(:out_of_time) => "{outcome_of(request.operation, answer)}, as its time ran out"
   }
 }
 
@@ -142,18 +144,20 @@ table kind_of(request: Request) -> Str {
   Request { operation: :update(_, _), .. } => "updates"
 }
 
-table outcome_of(answer: Answer?) -> Str {
-  some(:found(_)) or some(:written(_)) => "done"
-  some(:lost(_))                       => "lost"
-  some(:outdated(_))                   => "outdated"
-  some(:refused(_))                    => "refused"
-  none                                 => "unanswered"
+table outcome_of(operation: Operation, answer: Answer?) -> Str {
+  _             | some(:found(_)) or some(:written(_)) => "done"
+  _             | some(:lost(_))                       => "lost"
+  _             | some(:outdated(_))                   => "outdated"
+  :update(_, _) | some(:refused(:out_of_time))         => "lost"
+  _             | some(:refused(_))                    => "refused"
+  _             | none                                 => "unanswered"
 }
 
 fn totals(history: History, calls: [Call]) -> List<Text> {
   var counts = Map<Text, Map<Text, Int>>()
   for call in calls {
-    counts.get_or_insert(kind_of(call.request), Map()).increment(outcome_of(call.answer))
+    outcome = outcome_of(call.request.operation, call.answer)
+    counts.get_or_insert(kind_of(call.request), Map()).increment(outcome)
   }
 
   var lines = counts.map((kind, outcomes) => {

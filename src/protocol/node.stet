@@ -54,6 +54,9 @@ pub type Stage =
 
 data Timeout { stamp: Stamp, due: Duration }
 
+// A request in its record's queue, and when its time is up by the node's clock.
+data Waiter { request: Request, deadline: Duration? }
+
 pub type Node {
   pub readonly id: NodeId,
   pub readonly view: View,
@@ -61,7 +64,9 @@ pub type Node {
   pub readonly stage: Stage,
   pub readonly is_removed: Bool = false,
   pub readonly replicas: Map<Sample, Diarist> = Map(),  // A record that's missing here is blank.
-  waiting: Map<Sample, Deque<Request>> = Map(),
+  waiting: Map<Sample, Deque<Waiter>> = Map(),
+  // None in `waiting` is sooner, so most ticks needn't look there.
+  next_deadline: Duration? = none,
   writing: Map<Sample, RequestId> = Map(),
   timeouts: Map<Sample, Timeout> = Map(),  // one for each copy that isn't valid
   donors_to_ask: Size = 1,
@@ -81,7 +86,9 @@ pub type Node {
   claim every sample, diarist in @replicas { @given.covers(sample, diarist.diary) }
   claim every sample, diarist in @replicas { @given.explains(sample, diarist.diary, @view.epoch) }
   claim every sample, queue in @waiting {
-    every request in queue { request.sample == sample and @given.requests.has(request) }
+    every waiter in queue {
+      waiter.request.sample == sample and @given.requests.has(waiter.request)
+    }
   }
   // The node knows whose write each replica is making.
   claim every sample, diarist in @replicas {
@@ -113,7 +120,7 @@ pub fn Node.has_only_valid_copies(self) -> Bool { @timeouts.is_empty() }
 // `now` is the time by this node's own clock.
 pub fn Node.handle(edit self, take input: Input, now: Duration) -> List<Output> {
   // Without a lease, or before it has caught up, a node neither answers from its copies nor begins
-  // a write. Otherwise it refuses nobody.
+  // a write. Otherwise it refuses nobody, unless their time has run out.
   claim if now >= @lease_until or @is_removed or old @stage != :caught_up {
     serves_nobody(result)
   } else {
@@ -165,9 +172,12 @@ pub fn Node.handle(edit self, take input: Input, now: Duration) -> List<Output> 
     return outputs
   }
 
+  is_tick = input is :tick
   match input {
     :request(request) => {
-      @waiting.get_or_insert(request.sample, Deque()).push_back(request)
+      deadline = request.time_limit.map(limit => now + limit)
+      @next_deadline = sooner(@next_deadline, deadline)
+      @waiting.get_or_insert(request.sample, Deque()).push_back(Waiter { request, deadline })
       @advance(request.sample, now, edit outputs)
     }
     :message(sample, message) => {
@@ -235,6 +245,7 @@ pub fn Node.handle(edit self, take input: Input, now: Duration) -> List<Output> 
   }
 
   if not @may_serve(now) { @refuse_waiting(edit outputs) }
+  if is_tick and has_passed(@next_deadline, now) { @refuse_overdue(now, edit outputs) }
   outputs
 }
 
@@ -245,7 +256,9 @@ pub spec fn serves_nobody(outputs: [Output]) -> Bool {
 }
 
 spec fn refuses_nobody(outputs: [Output]) -> Bool {
-  every output in outputs { output is not :answer(_, :refused(_)) }
+  every output in outputs {
+    output is not :answer(_, :refused(:no_lease | :not_caught_up))
+  }
 }
 
 fn Node.may_serve(self, now: Duration) -> Bool {
@@ -391,7 +404,7 @@ fn Node.serve_next(edit self, sample: Str, edit outputs: List<Output>) -> Bool {
   claim if (old self).announces_writes(old outputs) { @announces_writes(outputs) }
   claim if refuses_nobody(old outputs) { refuses_nobody(outputs) }
 
-  request = @waiting.get(sample)?.first() else return false
+  request = @waiting.get(sample)?.first()?.request else return false
   prove request.sample == sample and @given.requests.has(request)
   spec floor = stamp_of(@given.start, sample)
   edit diarist = @diarist(sample)
@@ -440,8 +453,37 @@ fn Node.refuse_waiting(edit self, edit outputs: List<Output>) {
   for _, queue in @waiting {
     invariant if @accounts_for(old outputs) { @accounts_for(outputs) }
 
-    for request in queue { outputs.push(:answer(request.id, :refused(@refusal()))) }
+    for waiter in queue {
+      outputs.push(:answer(waiter.request.id, :refused(@refusal())))
+    }
   }
 
   @waiting.clear()
+}
+
+// Gives up on the waiting requests whose time is up. An update that has begun is no longer waiting,
+// and has to be left alone: any survivor may still finish it, so nobody can say yet that it lost.
+fn Node.refuse_overdue(edit self, now: Duration, edit outputs: List<Output>) {
+  var overdue = List<RequestId>()
+  @next_deadline = none
+  for _, edit queue in @waiting {
+    for waiter in queue {
+      if has_passed(waiter.deadline, now) {
+        overdue.push(waiter.request.id)
+      } else {
+        @next_deadline = sooner(@next_deadline, waiter.deadline)
+      }
+    }
+
+    queue.retain(waiter => not has_passed(waiter.deadline, now))
+  }
+
+  @waiting.retain((_, queue) => not queue.is_empty())
+  for id in overdue.sorted() { outputs.push(:answer(id, :refused(:out_of_time))) }
+}
+
+fn has_passed(deadline: Duration?, now: Duration) -> Bool { deadline is some(due) and due <= now }
+
+fn sooner(one: Duration?, other: Duration?) -> Duration? {
+  if one is some(a) and other is some(b) { min(a, b) } else { one else other }
 }

@@ -97,6 +97,70 @@ test "a removed node refuses its clients and falls silent" {
   expect follower.handle(:tick, 50ms).is_empty()
 }
 
+fn ask_within(limit: Duration, id: RequestId, operation: Operation, sample: Str = "oat") -> Input {
+  :request(Request { id, sample, operation, time_limit: limit })
+}
+
+fn out_of_time(id: RequestId) -> Output { :answer(id, :refused(:out_of_time)) }
+
+const validation = Input.message("oat", from(0, :validate(by_n0.stamp)))
+
+test "a waiting request runs out at the first tick once its time is up, and is then forgotten" {
+  var follower = invalidated_follower()
+  operation = each(Operation.read, Operation.update("bench", by_n0.stamp))
+  _ = follower.handle(ask_within(each(5001us, 15ms), 1, operation), 5ms)
+  expect follower.handle(:tick, 10ms) == [:renew(10ms, true)]
+  expect follower.handle(:tick, 20ms) == [:renew(20ms, true), out_of_time(1)]
+  expect follower.handle(:tick, 30ms) == [:renew(30ms, true)]
+  expect follower.handle(validation, 31ms).is_empty()
+}
+
+test "a request that's past its time is still served until the next tick" {
+  var follower = invalidated_follower()
+  _ = follower.handle(ask_within(1ms, 1, :read), 1ms)
+  expect follower.handle(ask(2, :read, "rye"), 8ms) == [:answer(2, :found(blank))]
+  expect follower.handle(validation, 9ms) == [:answer(1, :found(by_n0))]
+  expect follower.handle(:tick, 10ms) == [:renew(10ms, true)]
+}
+
+test "requests run out in the order asked, and the others keep their order" {
+  var follower = invalidated_follower()
+  _ = follower.handle(:message("rye", from(0, :invalidate(by_n0))), 0ms)
+  for input in [
+    ask_within(1h, 1, :read),
+    ask_within(9ms, 2, :read, "rye"),
+    ask_within(2ms, 3, :read),
+    ask_within(15ms, 4, :read),
+    ask_within(1ms, 5, :read, "rye"),
+    ask(6, :read),
+  ] {
+    _ = follower.handle(input, 1ms)
+  }
+
+  expect follower.handle(:tick, 10ms)[1..] == [out_of_time(2), out_of_time(3), out_of_time(5)]
+  expect follower.handle(:tick, 20ms)[1..] == [out_of_time(4)]
+  expect follower.handle(validation, 21ms) == [:answer(1, :found(by_n0)), :answer(6, :found(by_n0))]
+}
+
+test "a request whose time ends with the lease is refused for want of a lease" {
+  var follower = invalidated_follower()
+  _ = follower.handle(ask_within(95ms, 1, :read), 5ms)
+  expect follower.handle(:tick, 100ms).filter(output => output is :answer(_, _))
+    == [:answer(1, :refused(:no_lease))]
+}
+
+test "an update that has begun doesn't run out of time, even if it has been overtaken" {
+  var author = node(1)
+  stamp = Stamp { counter: 1, author: 1 }
+  _ = author.handle(ask_within(1ms, 1, :update("bench", blank.stamp)), 0ms)
+  _ = author.handle(ask_within(1ms, 2, :update("bench", stamp)), 0ms)
+  expect author.handle(:tick, 10ms) == [:renew(10ms, true), out_of_time(2)]
+
+  _ = author.handle(:message("oat", from(0, :invalidate(by_n0))), 11ms)
+  expect author.handle(:tick, 20ms) == [:renew(20ms, true)]
+  expect author.handle(validation, 21ms) == [:answer(1, :lost(stamp))]
+}
+
 fn view_of(epoch: Size, members: [NodeId]) -> View { View { epoch, members: Set.of(members) } }
 
 fn grant(view: View) -> Input { :renewal(:granted(view, 200ms)) }

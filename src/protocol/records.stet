@@ -47,7 +47,13 @@ pub type Operation =
   | update(Location, expected: Stamp)  // a write on condition that the record is at this version
 
 pub type RequestId = Size
-pub data Request { id: RequestId, sample: Sample, operation: Operation }
+
+pub data Request {
+  id: RequestId,  // These rise in the order that clients ask.
+  sample: Sample,
+  operation: Operation,
+  time_limit: Duration? = none,  // how long the client will wait, from when the node gets it
+}
 
 pub type Answer =
   | found(Version)
@@ -56,7 +62,7 @@ pub type Answer =
   | lost(Stamp)               // The update was sent, but a concurrent write beat it.
   | refused(Refusal)          // The node did nothing.
 
-pub type Refusal = no_lease | not_caught_up
+pub type Refusal = no_lease | not_caught_up | out_of_time
 
 // The version that this answer shows the record to have reached.
 pub fn Answer.reached(self) -> Stamp? {
