@@ -125,7 +125,7 @@ test "a wrong command line exits with 2" with scenarios {
   })
 }
 
-const all_checks_pass = """
+const usual_checks_pass = """
   Checks
     ok      no replica answered from an invalidated copy
     ok      no answer was older than one given before its request began
@@ -134,8 +134,10 @@ const all_checks_pass = """
     ok      every read returned a real write, and never a lost update
     ok      no node was removed during its lease, or served a client afterwards
     ok      the survivors finished every write, and agree
-    ok      no newcomer served a client before it had caught up
   """
+
+const all_checks_pass =
+  "{usual_checks_pass}\n  ok      no newcomer served a client before it had caught up"
 
 fn result_of(script: Str, show: Str) -> CommandResult {
   var result = CommandResult {}
@@ -371,4 +373,250 @@ test "--show messages has each copied record's version, and whether it's readabl
 
   expect shown.contains("Replayed writes\n  none")
   expect not result_of(script, "requests").stdout.contains("COPY")
+}
+
+fn expect_passing_run(script: Str, report: Str) {
+  expect result_of(script, "requests")
+    == CommandResult { stdout: "{report}\n\n{usual_checks_pass}\n" }
+}
+
+test "a request that's answered before its node next looks doesn't run out of time" with scenarios {
+  script = """
+    # All are answered before a node next looks.
+    nodes 3
+    0ms n0 update oat shelf-1 within 50ms
+    1ms n1 read oat within 1ms
+    20ms n2 update oat shelf-2 if v0 within 5ms
+    """
+
+  report = """
+    History
+          0.0ms  n0 is asked #0: update oat shelf-1 if v0 within 50ms
+          0.0ms  n0 begins #0 as v1.n0
+          1.0ms  n1 is asked #1: read oat within 1ms
+          2.0ms  n0 answers #0: wrote oat v1.n0
+          3.0ms  n1 answers #1: found oat v1.n0 (shelf-1)
+         20.0ms  n2 is asked #2: update oat shelf-2 if v0 within 5ms
+         20.0ms  n2 answers #2: outdated, since oat is at v1.n0
+
+    Replayed writes
+      none
+
+    Totals
+      reads: 1 done
+      updates: 1 done, 1 outdated
+      survivors: n0, n1, n2
+    """
+
+  expect_passing_run(script, report)
+}
+
+test "a read runs out of time, and those behind it keep waiting" with scenarios {
+  script = """
+    nodes 2
+    5ms n1 crash
+    12ms n0 write oat shelf-1
+    15ms n0 read oat within 30ms
+    16ms n0 read oat
+    17ms n0 read oat within 200ms
+    """
+
+  report = """
+    History
+          5.0ms  n1 crashes
+         12.0ms  n0 is asked #0: write oat shelf-1
+         12.0ms  n0 begins #0 as v2.n0
+         15.0ms  n0 is asked #1: read oat within 30ms
+         16.0ms  n0 is asked #2: read oat
+         17.0ms  n0 is asked #3: read oat within 200ms
+         50.0ms  n0 answers #1: refused, as its time ran out
+        101.0ms  n1 is removed, as its lease has expired; epoch 1 begins
+        102.0ms  n0 answers #0: wrote oat v2.n0
+        102.0ms  n0 answers #2: found oat v2.n0 (shelf-1)
+        102.0ms  n0 answers #3: found oat v2.n0 (shelf-1)
+
+    Replayed writes
+      none
+
+    Totals
+      reads: 2 done, 1 refused
+      writes: 1 done
+      out of time: 1
+      survivors: n0
+    """
+
+  expect_passing_run(script, report)
+}
+
+test "a waiting update runs out of time, and its client can start afresh" with scenarios {
+  script = """
+    nodes 2
+    5ms n1 crash
+    12ms n0 write oat shelf-1
+    15ms n0 update oat shelf-2 if v2.n0 within 25ms
+    200ms n0 read oat
+    210ms n0 update oat shelf-2 if v2.n0 within 25ms
+    """
+
+  report = """
+    History
+          5.0ms  n1 crashes
+         12.0ms  n0 is asked #0: write oat shelf-1
+         12.0ms  n0 begins #0 as v2.n0
+         15.0ms  n0 is asked #1: update oat shelf-2 if v2.n0 within 25ms
+         40.0ms  n0 answers #1: lost, as its time ran out
+        101.0ms  n1 is removed, as its lease has expired; epoch 1 begins
+        102.0ms  n0 answers #0: wrote oat v2.n0
+        200.0ms  n0 is asked #2: read oat
+        200.0ms  n0 answers #2: found oat v2.n0 (shelf-1)
+        210.0ms  n0 is asked #3: update oat shelf-2 if v2.n0 within 25ms
+        210.0ms  n0 begins #3 as v3.n0
+        210.0ms  n0 answers #3: wrote oat v3.n0
+
+    Replayed writes
+      none
+
+    Totals
+      reads: 1 done
+      updates: 1 done, 1 lost
+      writes: 1 done
+      out of time: 1
+      survivors: n0
+    """
+
+  expect_passing_run(script, report)
+}
+
+test "requests that run out together are answered in the order asked" with scenarios {
+  script = """
+    # Two records. Those that run out together are answered in the order asked.
+    nodes 2
+    5ms n1 crash
+    12ms n0 write oat shelf-1
+    13ms n0 write rye shelf-9
+    14ms n0 read oat within 70ms
+    15ms n0 read rye within 15ms
+    16ms n0 read oat within 6ms
+    17ms n0 read rye within 5ms
+    """
+
+  report = """
+    History
+          5.0ms  n1 crashes
+         12.0ms  n0 is asked #0: write oat shelf-1
+         12.0ms  n0 begins #0 as v2.n0
+         13.0ms  n0 is asked #1: write rye shelf-9
+         13.0ms  n0 begins #1 as v2.n0
+         14.0ms  n0 is asked #2: read oat within 70ms
+         15.0ms  n0 is asked #3: read rye within 15ms
+         16.0ms  n0 is asked #4: read oat within 6ms
+         17.0ms  n0 is asked #5: read rye within 5ms
+         30.0ms  n0 answers #3: refused, as its time ran out
+         30.0ms  n0 answers #4: refused, as its time ran out
+         30.0ms  n0 answers #5: refused, as its time ran out
+         90.0ms  n0 answers #2: refused, as its time ran out
+        101.0ms  n1 is removed, as its lease has expired; epoch 1 begins
+        102.0ms  n0 answers #0: wrote oat v2.n0
+        102.0ms  n0 answers #1: wrote rye v2.n0
+
+    Replayed writes
+      none
+
+    Totals
+      reads: 4 refused
+      writes: 2 done
+      out of time: 4
+      survivors: n0
+    """
+
+  expect_passing_run(script, report)
+}
+
+test "a stalled node counts a request's time from when it wakes" with scenarios {
+  script = """
+    # The time counts from when the node wakes, at 33ms.
+    nodes 2
+    5ms n1 crash
+    12ms n0 write oat shelf-1
+    13ms n0 stall 20ms
+    15ms n0 read oat within 20ms
+    """
+
+  report = """
+    History
+          5.0ms  n1 crashes
+         12.0ms  n0 is asked #0: write oat shelf-1
+         12.0ms  n0 begins #0 as v2.n0
+         13.0ms  n0 stalls for 20ms
+         15.0ms  n0 is asked #1: read oat within 20ms
+         33.0ms  n0 resumes
+         60.0ms  n0 answers #1: refused, as its time ran out
+        101.0ms  n1 is removed, as its lease has expired; epoch 1 begins
+        102.0ms  n0 answers #0: wrote oat v2.n0
+
+    Replayed writes
+      none
+
+    Totals
+      reads: 1 refused
+      writes: 1 done
+      out of time: 1
+      survivors: n0
+    """
+
+  expect_passing_run(script, report)
+}
+
+test "a refusal for want of a lease comes before one for time" with scenarios {
+  script = """
+    # The lease and the time run out together.
+    nodes 2
+    0ms n0 write oat shelf-1
+    1ms n1 isolate 300ms
+    5ms n1 read oat within 95ms
+    """
+
+  report = """
+    History
+          0.0ms  n0 is asked #0: write oat shelf-1
+          0.0ms  n0 begins #0 as v2.n0
+          1.0ms  n1 is isolated for 300ms
+          2.0ms  n0 answers #0: wrote oat v2.n0
+          5.0ms  n1 is asked #1: read oat within 95ms
+        100.0ms  n1 answers #1: refused, for want of a lease
+        101.0ms  n1 is removed, as its lease has expired; epoch 1 begins
+
+    Replayed writes
+      oat v2.n0 (shelf-1): replayed by n1; finished by its author at 2.0ms
+
+    Totals
+      reads: 1 refused
+      writes: 1 done
+      survivors: n0
+    """
+
+  expect_passing_run(script, report)
+}
+
+test "a plain write with a time limit exits with 2 and gives the line" with scenarios {
+  script = "nodes 2\n0ms n0 read oat within 5ms\n1ms n0 write oat shelf-1 within 5ms\n"
+  expect result_of(script, "requests")
+    == CommandResult { exit_code: 2, stderr: "hermes: line 3: a plain write takes no `within`\n" }
+}
+
+// Had #0 been reported lost at 10ms, the read would break rule 5.
+test "an update that has begun isn't reported lost, since it may still be read" with scenarios {
+  (fault, totals) =
+    each(("n1 stall 30ms", "updates: 1 done\n"), ("n0 crash", "updates: 1 unanswered\n"))
+  script = """
+    nodes 3
+    0ms n0 cut n2 25ms
+    0ms n0 update oat shelf-1 within 5ms
+    15ms {fault}
+    300ms n2 read oat
+    """
+
+  result = result_of(script, "requests")
+  expect result.exit_code == 0 and result.stdout.contains("found oat v1.n0 (shelf-1)")
+  expect result.stdout.contains("{totals}  survivors:")
 }

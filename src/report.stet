@@ -66,11 +66,13 @@ fn describe_event(event: Event, calls: [Call]) -> Text {
 }
 
 fn describe_request(request: Request) -> Text {
-  match request.operation {
+  action = match request.operation {
     :read => "read {request.sample}"
     :write(location) => "write {request.sample} {location}"
     :update(location, expected) => "update {request.sample} {location} if {expected}"
   }
+
+  if request.time_limit is some(limit) { "{action} within {limit}" } else { action }
 }
 
 fn describe_answer(request: Request, answer: Answer) -> Text {
@@ -166,6 +168,8 @@ fn totals(history: History, calls: [Call]) -> List<Text> {
   })
 
   lines.sort()
+  out_of_time = calls.count(call => call.answer is some(:refused(:out_of_time)))
+  if out_of_time > 0 { lines.push("out of time: {out_of_time}") }
   lines.push("survivors: {node_names(history.survivors.map(survivor => survivor.node))}")
   if not history.still_catching_up.is_empty() {
     lines.push("still catching up: {node_names(history.still_catching_up)}")

@@ -12,6 +12,8 @@ pub table Problem | message: LogLine {
   bad_version     | "expected a version, such as v0 or v2.n1"
   bad_name        | "a sample or a location has a character that can't be printed"
   bad_action      | "expected read, write, update, crash, stall, freeze, isolate, cut or join, with its operands"
+  bad_limit       | "expected a time above zero after `within`, such as 30ms"
+  limited_write   | "a plain write takes no `within`"
   bad_join        | "a node that joins must have the next unused number"
   not_joined      | "this names a node that hasn't joined by then"
 }
@@ -75,9 +77,25 @@ fn parse_step(words: [Str], node_count: NodeCount?) -> Step {
   [at_word, node_word, _, ..] = words else fail Problem.bad_step
   at = parse_time(at_word)
   node = parse_node(node_word, node_count)
-  action = parse_action(words[2..], node_count)
+  time_limit = parse_time_limit(words[2..])
+  end = if time_limit is none { words.size } else { words.size - 2 }
+  action = parse_action(words[2..end], node_count)
   if action is :suffer(:cut(peer, _)) and peer == node { fail Problem.bad_peer }
-  Step { at, node, action }
+  Step { at, node, action, time_limit }
+}
+
+// This goes by position, since a sample or a location may be called `within` too.
+fn parse_time_limit(words: [Str]) -> Duration? {
+  match words {
+    ["read", _, "within", word]
+        | ["update", _, _, "within", word]
+        | ["update", _, _, "if", _, "within", word] => {
+      if time.parse_duration(word) is some(limit) and limit > 0s { return limit }
+      fail Problem.bad_limit
+    }
+    ["write", _, _, "within", _] => fail Problem.limited_write
+    else => none
+  }
 }
 
 fn parse_action(words: [Str], node_count: NodeCount?) -> Action {

@@ -15,6 +15,21 @@ test action {
 expect parse("# A title\n\nnodes 2\n  15ms\tn1 crash\n")
   == Scenario { node_count: 2, steps: [Step { at: 15ms, node: 1, action: :suffer(:crash) }] }
 
+test "a read or either form of update may end with a time limit" {
+  words = each("read oat", "read within", "update oat bench", "update oat within if v2.n0")
+  expect parse("nodes 3\n0s n0 {words} within 1us  # soon").steps
+    == [Step { at: 0s, node: 0, action: action(words), time_limit: 1us }]
+}
+
+test "a sample may still be called `within`" {
+  (words, expected) = each(
+    ("write within 5ms", Action.ask("within", :write("5ms"))),
+    ("update within 5ms", Action.update_newest("within", "5ms")),
+  )
+
+  expect parse("nodes 3\n0s n0 {words}").steps == [Step { at: 0s, node: 0, action: expected }]
+}
+
 test "a version reads back as it's printed" (counter: Size, author: NodeId) {
   stamp = Stamp { counter, author }
   expect parse_stamp("{stamp}") == stamp
@@ -37,6 +52,14 @@ test "a mistake is reported with its line" {
     ("0s n0 update oat bench if v2", Problem.bad_version),
     ("0s n0 read \u{1b}[2J", Problem.bad_name),
     ("0s n0 write oat", Problem.bad_action),
+    ("0s n0 read oat within 0s", Problem.bad_limit),
+    ("0s n0 update oat bench within -1ms", Problem.bad_limit),
+    ("0s n0 update oat bench if v0 within soon", Problem.bad_limit),
+    ("0s n0 write oat bench within 5ms", Problem.limited_write),
+    ("0s n0 read oat within", Problem.bad_action),
+    ("0s n0 read oat within 5ms within 5ms", Problem.bad_action),
+    ("0s n0 update oat bench within 5ms if v0", Problem.bad_action),
+    ("0s n0 stall 5ms within 5ms", Problem.bad_action),
   )
 
   expect parse("nodes 3\n\n{line}") fails bad and bad == BadLine { number: 3, problem }

@@ -19,7 +19,12 @@ pub type Action =
   | suffer(Fault)
   | join  // The step's node is a newcomer, with the next unused number.
 
-pub data Step { at: Duration, node: NodeId, action: Action }
+pub data Step {
+  at: Duration,
+  node: NodeId,
+  action: Action,
+  time_limit: Duration? = none,  // only for a read or an update
+}
 
 pub data Scenario {
   node_count: NodeCount,  // not counting newcomers

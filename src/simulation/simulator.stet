@@ -4,7 +4,7 @@ import /src/protocol/node { Input, Node, Output, tick_interval }
 import /src/protocol/records { NodeId, Operation, RecordCopy, Request, Sample, Stamp, blank }
 import ./history { Entry, Event, History, Survivor }
 import ./network { Endpoint, Network }
-import ./scenario { Action, Fault, Scenario }
+import ./scenario { Fault, Scenario, Step }
 
 // A node, with the things about it that it can't know itself.
 type Machine {
@@ -46,7 +46,7 @@ pub fn run(scenario: Scenario) -> History {
   var simulator = Simulator(scenario)
   for step in scenario.steps.sorted_by(step => step.at) {
     simulator.run_until(step.at)
-    simulator.act(step.node, step.action)
+    simulator.act(step)
   }
 
   max_delay = scenario.conditions.max_delay
@@ -118,11 +118,13 @@ fn Simulator.run_until(edit self, end: Duration) {
   @now = end
 }
 
-fn Simulator.act(edit self, id: NodeId, action: Action) {
-  match action {
-    :ask(sample, operation) => @ask(id, sample, operation)
+fn Simulator.act(edit self, step: Step) {
+  id = step.node
+  match step.action {
+    :ask(sample, operation) => @ask(id, sample, operation, step.time_limit)
     :update_newest(sample, location) => {
-      @ask(id, sample, :update(location, @newest_told.get(sample) else blank.stamp))
+      expected = @newest_told.get(sample) else blank.stamp
+      @ask(id, sample, :update(location, expected), step.time_limit)
     }
     :suffer(fault) => @inflict(id, fault)
     :join => @join(id)
@@ -137,8 +139,8 @@ fn Simulator.join(edit self, id: NodeId) {
   @deliver(id, :tick)
 }
 
-fn Simulator.ask(edit self, id: NodeId, sample: Str, operation: Operation) {
-  request = Request { id: @requested_samples.size, sample, operation }
+fn Simulator.ask(edit self, id: NodeId, sample: Str, operation: Operation, time_limit: Duration?) {
+  request = Request { id: @requested_samples.size, sample, operation, time_limit }
   @requested_samples.push(sample)
   @record(id, :asked(request))
   @deliver(id, :request(request))

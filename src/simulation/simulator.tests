@@ -1,7 +1,7 @@
 import random
 import /src/protocol/records { Answer, Version }
 import ./network { Conditions }
-import ./scenario { Step }
+import ./scenario { Action, Step }
 
 const by_n0 = Version { stamp: Stamp { counter: 2, author: 0 }, location: "freezer" }
 
@@ -75,6 +75,18 @@ test "a run ends even if every node crashes or every packet is lost" {
 
   silent = Scenario { node_count: 3, steps: [writes(0ms)], conditions: Conditions { loss: 100 } }
   expect not run(silent).survivors[0].copies["oat"].is_valid
+}
+
+test "a request's time counts on the node's own clock, and only a running node looks at it" {
+  (fault, at) = each((Fault.stall(21ms), 40ms), (Fault.freeze(21ms), 50ms))
+  read = Step { ..reads(2ms, 0), time_limit: 20ms }
+  steps = [suffers(0ms, 2, :crash), writes(1ms), read, suffers(12ms, 0, fault)]
+  expect answers(steps)[0] == (at, Answer.refused(:out_of_time))
+}
+
+test "the longest time limit doesn't wrap around" {
+  read = Step { ..reads(2ms, 0), time_limit: Duration.from_ms(Int.max_value()) }
+  expect answers([suffers(0ms, 2, :crash), writes(1ms), read])[1] == (104ms, Answer.found(by_n0))
 }
 
 fn catch_up_times(history: History) -> List<(NodeId, Duration)> {
