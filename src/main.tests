@@ -115,6 +115,8 @@ test "a wrong command line exits with 2" with scenarios {
     ("random --requests 1", "more faults than requests"),
     ("random --loss 101", "--loss"),
     ("random --lease 0s", "at least 1ms"),
+    ("random --deadline 999us", "at least 1ms"),
+    ("sweep 1 2 --deadline 0s", "at least 1ms"),
     ("sweep 2 1", "above the last"),
     ("sweep 1 2 --show faults", "no --show"),
   )
@@ -619,4 +621,48 @@ test "an update that has begun isn't reported lost, since it may still be read" 
   result = result_of(script, "requests")
   expect result.exit_code == 0 and result.stdout.contains("found oat v1.n0 (shelf-1)")
   expect result.stdout.contains("{totals}  survivors:")
+}
+
+test "a deadline that nothing reaches leaves a random run as it was" with scenarios {
+  report = """
+    History
+         10.4ms  n4 is isolated for 41.195ms
+         19.4ms  n4 stalls for 200.818ms
+         24.5ms  n1 stalls for 44.714ms
+         41.9ms  n1 crashes
+         94.4ms  n0 stalls for 143.755ms
+        113.1ms  n4 is removed, as its lease has expired; epoch 1 begins
+        123.7ms  n1 is removed, as its lease has expired; epoch 2 begins
+        203.0ms  n0 is removed, as its lease has expired; epoch 3 begins
+        220.2ms  n4 resumes
+        238.2ms  n0 resumes
+
+    Replayed writes
+      sample-2 v2.n1 (rack-15): replayed by n0, n2, n3; finished by n3 at 215.6ms
+      sample-1 v1.n3 (rack-22): replayed by n0, n2; finished by its author at 214.0ms
+      sample-3 v3.n2 (rack-33): replayed by n0, n3; finished by n3 at 218.4ms
+      sample-0 v1.n3 (rack-35): replayed by n0, n2; finished by its author at 213.8ms
+
+    Totals
+      reads: 28 done, 13 refused, 7 unanswered
+      updates: 3 done, 2 refused, 2 unanswered
+      writes: 1 done, 1 refused, 3 unanswered
+      survivors: n2, n3
+    """
+
+  option = each("", " --deadline 1h")
+  with_tool(() => {
+    expect run_command("random 3 --requests 60{option}")
+      == CommandResult { stdout: "{report}\n\n{usual_checks_pass}\n" }
+  })
+}
+
+test "a short deadline makes reads and updates run out of time" with scenarios {
+  with_tool(() => {
+    result = run_command("random 3 --writes 40 --deadline 1ms --show requests")
+    refused = result.stdout.count(": refused, as its time ran out\n")
+    lost = result.stdout.count(": lost, as its time ran out\n")
+    expect result.exit_code == 0 and refused > 0 and lost > 0
+    expect result.stdout.contains("  out of time: {refused + lost}\n  survivors:")
+  })
 }

@@ -16,6 +16,7 @@ pub data Workload {
   samples: SampleCount = 4,  // how many records they use
   writes: Percent = 10,  // the percentage that are writes, half of them conditional
   max_gap: Delay = 4ms,  // the longest time between two requests
+  deadline: Delay? = none,  // how long a client waits for a read or an update
   stalls: Size = 3,  // how many writers stall
   crashes: Size = 1,  // how many writers crash
   partitions: Size = 1,  // how many writers are cut off from the network
@@ -79,6 +80,10 @@ pub fn Workload.scenario(self, seed: Int) -> Scenario {
   while generator.turns.pop() is some(turn) {
     generator.now += generator.time_up_to(@max_gap)
     generator.take_turn(turn)
+  }
+
+  for edit step in generator.steps {
+    if step.action is :ask(_, :read) | :update_newest(_, _) { step.time_limit = @deadline }
   }
 
   Scenario {

@@ -19,6 +19,7 @@ test "every rule holds, whatever the faults" (
   loss: ModerateLoss,
   duplicates: Percent,
   is_slow: Bool,
+  is_impatient: Bool,
 ) {
   workload = Workload {
     nodes,
@@ -26,6 +27,7 @@ test "every rule holds, whatever the faults" (
     requests: 120,
     samples: 2,
     writes,
+    deadline: if is_impatient { 5ms } else { none },
     stalls,
     crashes: min(crashes, nodes + joins - 1),
     partitions,
@@ -119,6 +121,17 @@ test "requests and faults reach newcomers, both while they're catching up and af
   }
 
   expect reached.size == 4
+}
+
+test "a deadline goes on every read and update, and changes nothing else" (seed: Int) {
+  workload = Workload { requests: 60, writes: 40, joins: 2, cuts: 2, bystanders: 30, rivals: 50 }
+  var timed = Workload { ..workload, deadline: 15ms }.scenario(seed)
+  for edit step in timed.steps {
+    is_exempt = step.action is :ask(_, :write(_)) | :suffer(_) | :join
+    expect step.time_limit.take() == if is_exempt { none } else { some(15ms) }
+  }
+
+  expect timed == workload.scenario(seed)
 }
 
 test "a seed decides the whole history" {
