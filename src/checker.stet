@@ -169,7 +169,8 @@ fn unseen_overwrites(writes: [EffectiveWrite]) -> List<Text> {
 fn phantom_reads(entries: [Entry], calls: [Call]) -> List<Text> {
   var problems = List<Text>(), written = Set<(Sample, Version)>()
   for entry in entries {
-    if entry.event is :began(id, stamp) and calls[id].answer is not some(:lost(_)) {
+    if entry.event is :began(id, stamp)
+        and calls[id].answer is not some(:lost(_) | :refused(:out_of_time)) {
       if calls[id].request.operation is :write(location) | :update(location, _) {
         written.add((calls[id].request.sample, Version { stamp, location }))
       }

@@ -83,7 +83,7 @@ test "an update that skips a write is caught" {
 test "a read of a lost update, or of a location that nobody wrote, is caught" {
   update = version(1, 0)
   readable = begins(0, conditional, update) + validates(1, update)
-  lost = on(0, [:answered(0, Answer.lost(update.stamp))])
+  lost = on(0, [:answered(0, each(Answer.lost(update.stamp), Answer.refused(:out_of_time)))])
   expect broken(readable + reads(1, 1, update) + lost) == [:real_values]
   expect broken(readable + reads(1, 1, Version { ..update, location: "bin" })) == [:real_values]
 }

@@ -122,6 +122,7 @@ test "a long history of several records has an order too" (
   seed: Int,
   samples: FewSamples,
   is_crowded: Bool,
+  is_impatient: Bool,
 ) {
   workload = Workload {
     joins: each(0, 3),
@@ -129,6 +130,7 @@ test "a long history of several records has an order too" (
     samples,
     writes: 40,
     max_gap: if is_crowded { 4ms } else { 30ms },
+    deadline: if is_impatient { 8ms } else { none },
     cuts: 2,
     bystanders: 30,
     rivals: 50,

@@ -1,4 +1,5 @@
 import ./checker
+import ./simulation/history { Entry }
 import ./simulation/simulator
 
 type Few = Size where it <= 3
@@ -155,13 +156,75 @@ test "without faults every request is served, and updates both win and lose" {
 test "a survivor answers every request that it gets" (seed: Int) {
   plain = Workload { requests: 150, writes: 30 }
   harsh = Workload { ..plain, cuts: 2, bystanders: 30, rivals: 50 }
-  workload = each(plain, harsh, Workload { ..harsh, joins: 3 })
+  workload = each(plain, harsh, Workload { ..harsh, joins: 3 }, Workload { ..harsh, deadline: 8ms })
   history = simulator.run(workload.scenario(seed))
   calls = history.calls()
   for entry in history.entries {
     :asked(request) = entry.event else continue
     if history.survivors.any(survivor => survivor.node == entry.node) {
       expect calls[request.id].answer is not none
+    }
+  }
+}
+
+// When a node does nothing. At either end, a tick may or may not find it running.
+data Pause { node: NodeId, from: Duration, until: Duration }
+
+fn pause_of(entry: Entry) -> Pause? {
+  match entry.event {
+    :suffered(:crash) => Pause { node: entry.node, from: entry.at, until: 1h }
+    :suffered(:stall(length)) => Pause {
+      node: entry.node,
+      from: entry.at,
+      until: entry.at + length,
+    }
+    else => none
+  }
+}
+
+// The first multiple of 10ms from `start` on at which the node is surely running.
+fn next_look(pauses: [Pause], node: NodeId, start: Duration) -> Duration {
+  at = start.micros().round_up(10_000) * 1us
+  pause = pauses.first_where(it => it.node == node and it.from <= at <= it.until) else return at
+  next_look(pauses, node, pause.until + 1us)
+}
+
+type ShortMs = Int where 1 <= it <= 60
+
+test "a waiting request runs out at its node's first look once its time is up" (
+  seed: Int,
+  ms: ShortMs,
+) {
+  limit = ms * 1ms
+  workload = Workload { requests: 200, writes: 40, deadline: limit, joins: 1, stalls: 6, cuts: 3 }
+  entries = simulator.run(workload.scenario(seed)).entries
+  var pauses = List<Pause>(), stalled = Map<NodeId, List<Size>>(), deadlines = Map<Size, Duration>()
+  var answered = Set<Size>(), begun = Set<Size>()
+  for entry in entries {
+    if pause_of(entry) is some(pause) {
+      pauses.push(pause)
+      _ = stalled.get_or_insert(entry.node, [])
+    }
+
+    if entry.event is :asked(request) and request.operation is not :write(_) {
+      deadlines[request.id] = entry.at + limit
+      if edit stalled.get(entry.node) is some(unseen) { unseen.push(request.id) }
+    }
+
+    if entry.event is :resumed {
+      for id in stalled.swap_remove(entry.node) else [] { deadlines[id] = entry.at + limit }
+    }
+
+    if entry.event is :began(id, _) | :answered(id, _)
+        and not begun.has(id)
+        and deadlines.get(id) is some(deadline) {
+      expect entry.at <= next_look(pauses, entry.node, deadline)
+    }
+
+    if entry.event is :began(id, _) { expect begun.add(id) and not answered.has(id) }
+    if entry.event is :answered(id, _) { expect answered.add(id) }
+    if entry.event is :answered(id, :refused(:out_of_time)) {
+      expect entry.at >= deadlines[id] and entry.at % 10ms == 0s and not begun.has(id)
     }
   }
 }

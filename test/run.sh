@@ -23,7 +23,15 @@ sweep --nodes 3 --joins 5 --crashes 7
 sweep --nodes 2 --joins 8 --requests 150 --writes 50 --loss 15 --duplicates 15 --max-delay 15ms \
   --cuts 4 --rivals 50
 
+# Time limits. The second is shorter than a round trip, so it's up while most updates are under way.
+sweep --deadline 30ms --requests 300 --writes 40 --joins 2 --cuts 3 --rivals 50
+sweep --deadline 1ms --requests 200 --samples 2 --writes 50 --loss 10 --crashes 2
+
 "$PROGRAM" random --requests 500000 --samples 50000 > out
 "$PROGRAM" random --nodes 60 --crashes 10 > out
 "$PROGRAM" random --requests 500000 --samples 50000 --joins 5 --crashes 5 > out
 "$PROGRAM" random --nodes 1 --joins 60 --crashes 10 > out
+
+# Thousands of reads wait at once, and some run out at every tick.
+"$PROGRAM" random --requests 200000 --writes 1 --lease 20s --crashes 3 --deadline 10s > out
+grep -q 'out of time' out

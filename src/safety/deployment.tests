@@ -2,8 +2,13 @@
 import random
 import /src/protocol/records { Operation }
 
-fn Deployment.ask(edit self, id: NodeId, operation: Operation) -> List<Output> {
-  @deliver(id, :request(Request { id: @requests.size, sample: "oat", operation }))
+fn Deployment.ask(
+  edit self,
+  id: NodeId,
+  operation: Operation,
+  time_limit: Duration? = none,
+) -> List<Output> {
+  @deliver(id, :request(Request { id: @requests.size, sample: "oat", operation, time_limit }))
 }
 
 // Passes on the messages among these outputs, and those that they lead to. Returns the answers.
@@ -79,7 +84,9 @@ fn Deployment.meddle(edit self, id: NodeId, edit rng: random.Rng) {
       held = @machines[id].node.replicas.get("oat")?.replica.held else blank
       location = "rack-{@requests.size}"
       operations: List<Operation> = [:read, :write(location), :update(location, held.stamp)]
-      _ = @ask(id, operations[rng.below(operations.size)])
+      operation = operations[rng.below(operations.size)]
+      is_limited = operation is not :write(_) and rng.chance(0.3)
+      _ = @ask(id, operation, if is_limited { rng.between(1, 30) * 1ms } else { none })
     }
     2 => @wait(rng.below(20) * 1ms)
     3 => @hurry(id, rng.below(20) * 1ms)
