@@ -3,9 +3,13 @@ part of node
 
 pub spec data Standing { id: NodeId, view: View }
 
+// When a request's time is up, by the clock of the node that got it.
+pub spec data Deadline { id: RequestId, at: Duration }
+
 // All that a node has been given, and each view that it has had.
 pub spec data Given {
   requests: List<Request> = [],
+  deadlines: List<Deadline> = [],
   messages: List<(Sample, Message)> = [],
   views: SpecMap<Size, View> = SpecMap(),  // by epoch
   now: Duration = 0s,                      // when the latest input came
@@ -17,6 +21,11 @@ pub spec data Given {
 pub spec fn Given.after(self, input: Input, now: Duration, node: Node) -> Given {
   Given {
     requests: if input is :request(request) { @requests + [request] } else { @requests },
+    deadlines: if input is :request(request) and request.time_limit is some(limit) {
+      @deadlines + [Deadline { id: request.id, at: now + limit }]
+    } else {
+      @deadlines
+    },
     messages: if input is :message(sample, message) {
       @messages + [(sample, message)]
     } else {
@@ -36,6 +45,10 @@ pub spec fn Given.after(self, input: Input, now: Duration, node: Node) -> Given 
 
 pub spec fn Given.entering(self, view: View) -> Given {
   Given { ..self, views: @views.with_entry(view.epoch, view) }
+}
+
+pub spec fn Given.is_overdue(self, id: RequestId) -> Bool {
+  any deadline in @deadlines { deadline.id == id and deadline.at <= @now }
 }
 
 // True if all that came into the diary from outside was given to the node, for this record.
@@ -115,6 +128,7 @@ pub spec fn is_accounted_for(output: Output, replicas: Map<Sample, Diarist>, giv
     }
     :answer(id, answer) => any request in given.requests {
       request.id == id
+        and (answer is not :refused(:out_of_time) or given.is_overdue(id))
         and (answer is :refused(_)
           or (diary_of(replicas, request.sample).gave(request, answer)
             and is_at_least(answer, stamp_of(given.start, request.sample))))

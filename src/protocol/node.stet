@@ -90,6 +90,13 @@ pub type Node {
       waiter.request.sample == sample and @given.requests.has(waiter.request)
     }
   }
+  claim every _, queue in @waiting {
+    every waiter in queue {
+      if waiter.deadline is some(at) {
+        @given.deadlines.has(Deadline { id: waiter.request.id, at })
+      }
+    }
+  }
   // The node knows whose write each replica is making.
   claim every sample, diarist in @replicas {
     if diarist.writer() is some(request) { @writing.get(sample) == request.id }
@@ -156,6 +163,11 @@ pub fn Node.handle(edit self, take input: Input, now: Duration) -> List<Output> 
 
   // Each output is one that the right replica decided on, for the right request.
   claim @accounts_for(result)
+
+  // No request runs out of time unless it has a limit, and that long has passed since it came.
+  claim every output in result {
+    if output is :answer(id, :refused(:out_of_time)) { @given.is_overdue(id) }
+  }
 
   // No write begins in secret, so what's claimed of `:began` holds of every write.
   claim @announces_writes(result)
@@ -464,22 +476,35 @@ fn Node.refuse_waiting(edit self, edit outputs: List<Output>) {
 // Gives up on the waiting requests whose time is up. An update that has begun is no longer waiting,
 // and has to be left alone: any survivor may still finish it, so nobody can say yet that it lost.
 fn Node.refuse_overdue(edit self, now: Duration, edit outputs: List<Output>) {
+  proved require now == @given.now
+  claim if (old self).accounts_for(old outputs) { @accounts_for(outputs) }
+  claim if (old self).announces_writes(old outputs) { @announces_writes(outputs) }
+  claim if serves_nobody(old outputs) { serves_nobody(outputs) }
+  claim if refuses_nobody(old outputs) { refuses_nobody(outputs) }
+
   var overdue = List<RequestId>()
   @next_deadline = none
   for _, edit queue in @waiting {
-    for waiter in queue {
-      if has_passed(waiter.deadline, now) {
-        overdue.push(waiter.request.id)
-      } else {
-        @next_deadline = sooner(@next_deadline, waiter.deadline)
-      }
+    invariant every id in overdue {
+      @given.is_overdue(id) and any request in @given.requests { request.id == id }
     }
 
-    queue.retain(waiter => not has_passed(waiter.deadline, now))
+    overdue.append(take_overdue(edit queue, now))
+    for waiter in queue { @next_deadline = sooner(@next_deadline, waiter.deadline) }
   }
 
   @waiting.retain((_, queue) => not queue.is_empty())
-  for id in overdue.sorted() { outputs.push(:answer(id, :refused(:out_of_time))) }
+  for id in overdue.sorted() {
+    invariant if (old self).accounts_for(old outputs) { @accounts_for(outputs) }
+
+    outputs.push(:answer(id, :refused(:out_of_time)))
+  }
+}
+
+fn take_overdue(edit queue: Deque<Waiter>, now: Duration) -> List<RequestId> {
+  overdue = queue.filter(waiter => has_passed(waiter.deadline, now))
+  queue.retain(waiter => not has_passed(waiter.deadline, now))
+  overdue.map(waiter => waiter.request.id)
 }
 
 fn has_passed(deadline: Duration?, now: Duration) -> Bool { deadline is some(due) and due <= now }
