@@ -152,6 +152,47 @@ pub spec fn is_at_least(answer: Answer, floor: Stamp) -> Bool {
   }
 }
 
+// A request leaves its queue either with an answer, or to begin a write that's answered later.
+pub spec fn ends_wait(output: Output, id: Int) -> Bool {
+  match output {
+    :answer(_, :written(_) | :lost(_)) => false
+    :began(request, _) | :answer(request, _) => request == id
+    else => false
+  }
+}
+
+pub spec fn is_answer_to(output: Output, id: Int) -> Bool {
+  output is :answer(request, _) and request == id
+}
+
+spec fn times_in(queue: Deque<Waiter>, id: Int) -> Int {
+  queue.count(waiter => waiter.request.id == id)
+}
+
+spec fn Node.times_queued(self, id: Int) -> Int {
+  @waiting.values().sum(queue => times_in(queue, id))
+}
+
+// How many waits this request has had, counting those that these outputs ended.
+pub spec fn Node.waits(self, outputs: [Output], id: Int) -> Int {
+  @times_queued(id) + outputs.count(output => ends_wait(output, id))
+}
+
+// How many answers it has among these outputs, or may still get.
+pub spec fn Node.answers(self, outputs: [Output], id: Int) -> Int {
+  @times_queued(id)
+    + @writing.values().count(writer => writer == id)
+    + outputs.count(output => is_answer_to(output, id))
+}
+
+// True if each request has only moved on, from its queue to its write or its answer.
+spec fn Node.repeats_nothing(self, outputs: [Output], before: Node, earlier: [Output]) -> Bool {
+  every id: Int {
+    @waits(outputs, id) <= before.waits(earlier, id)
+      and @answers(outputs, id) <= before.answers(earlier, id)
+  }
+}
+
 proof fn still_accounts_for(
   outputs: [Output],
   earlier: Map<Sample, Diarist>,

@@ -169,6 +169,13 @@ pub fn Node.handle(edit self, take input: Input, now: Duration) -> List<Output> 
     if output is :answer(id, :refused(:out_of_time)) { @given.is_overdue(id) }
   }
 
+  // Only being asked earns a request a place in a queue, or an answer.
+  claim every id: Int {
+    asked = Int(input is :request(request) and request.id == id)
+    @waits(result, id) <= (old self).waits([], id) + asked
+      and @answers(result, id) <= (old self).answers([], id) + asked
+  }
+
   // No write begins in secret, so what's claimed of `:began` holds of every write.
   claim @announces_writes(result)
 
@@ -335,6 +342,7 @@ fn Node.take_in(edit self, snapshot: Snapshot, now: Duration) {
   }
 
   claim if (old self).announces_writes([]) { @announces_writes([]) }
+  claim @repeats_nothing([], old self, [])
 
   for sample, source in snapshot.copies {
     @diarist(sample).catch_up(source)
@@ -359,6 +367,7 @@ fn broadcast(replica: Replica, sample: Str, take message: Message) -> Output {
 fn Node.replay(edit self, sample: Str, now: Duration, edit outputs: List<Output>) {
   claim if (old self).accounts_for(old outputs) { @accounts_for(outputs) }
   claim if (old self).announces_writes(old outputs) { @announces_writes(outputs) }
+  claim @repeats_nothing(outputs, old self, old outputs)
   claim if not @may_serve(now) and serves_nobody(old outputs) { serves_nobody(outputs) }
   claim if refuses_nobody(old outputs) { refuses_nobody(outputs) }
 
@@ -376,6 +385,7 @@ fn Node.advance(edit self, sample: Str, now: Duration, edit outputs: List<Output
   proved require @stage != :applying
   claim if (old self).accounts_for(old outputs) { @accounts_for(outputs) }
   claim if (old self).announces_writes(old outputs) { @announces_writes(outputs) }
+  claim @repeats_nothing(outputs, old self, old outputs)
   claim if not @may_serve(now) and serves_nobody(old outputs) { serves_nobody(outputs) }
   claim if refuses_nobody(old outputs) { refuses_nobody(outputs) }
 
@@ -391,6 +401,7 @@ fn Node.finish_write(edit self, sample: Str, edit outputs: List<Output>) {
   proved require @stage != :applying
   claim if (old self).accounts_for(old outputs) { @accounts_for(outputs) }
   claim if (old self).announces_writes(old outputs) { @announces_writes(outputs) }
+  claim @repeats_nothing(outputs, old self, old outputs)
   claim if serves_nobody(old outputs) { serves_nobody(outputs) }
   claim if refuses_nobody(old outputs) { refuses_nobody(outputs) }
 
@@ -414,6 +425,7 @@ fn Node.serve_next(edit self, sample: Str, edit outputs: List<Output>) -> Bool {
   proved require @stage != :applying
   claim if (old self).accounts_for(old outputs) { @accounts_for(outputs) }
   claim if (old self).announces_writes(old outputs) { @announces_writes(outputs) }
+  claim @repeats_nothing(outputs, old self, old outputs)
   claim if refuses_nobody(old outputs) { refuses_nobody(outputs) }
 
   request = @waiting.get(sample)?.first()?.request else return false
@@ -460,14 +472,18 @@ fn Node.update_timeout(edit self, sample: Str, now: Duration) {
 fn Node.refuse_waiting(edit self, edit outputs: List<Output>) {
   claim if (old self).accounts_for(old outputs) { @accounts_for(outputs) }
   claim if (old self).announces_writes(old outputs) { @announces_writes(outputs) }
+  claim @repeats_nothing(outputs, old self, old outputs)
   claim if serves_nobody(old outputs) { serves_nobody(outputs) }
 
   for _, queue in @waiting {
     invariant if @accounts_for(old outputs) { @accounts_for(outputs) }
-
-    for waiter in queue {
-      outputs.push(:answer(waiter.request.id, :refused(@refusal())))
+    invariant every id: Int {
+      left = _rest.entry_list().sum(entry => times_in(entry.value, id))
+      @waits(outputs, id) + left == @waits(old outputs, id) + @times_queued(id)
+        and @answers(outputs, id) + left == @answers(old outputs, id) + @times_queued(id)
     }
+
+    outputs.append(queue.map(waiter => Output.answer(waiter.request.id, :refused(@refusal()))))
   }
 
   @waiting.clear()
@@ -479,6 +495,7 @@ fn Node.refuse_overdue(edit self, now: Duration, edit outputs: List<Output>) {
   proved require now == @given.now
   claim if (old self).accounts_for(old outputs) { @accounts_for(outputs) }
   claim if (old self).announces_writes(old outputs) { @announces_writes(outputs) }
+  claim @repeats_nothing(outputs, old self, old outputs)
   claim if serves_nobody(old outputs) { serves_nobody(outputs) }
   claim if refuses_nobody(old outputs) { refuses_nobody(outputs) }
 
@@ -489,19 +506,37 @@ fn Node.refuse_overdue(edit self, now: Duration, edit outputs: List<Output>) {
       @given.is_overdue(id) and any request in @given.requests { request.id == id }
     }
 
+    invariant every id: Int {
+      @times_queued(id) + overdue.count(late => late == id) == (old self).times_queued(id)
+    }
+
     overdue.append(take_overdue(edit queue, now))
     for waiter in queue { @next_deadline = sooner(@next_deadline, waiter.deadline) }
   }
 
   @waiting.retain((_, queue) => not queue.is_empty())
-  for id in overdue.sorted() {
-    invariant if (old self).accounts_for(old outputs) { @accounts_for(outputs) }
-
-    outputs.push(:answer(id, :refused(:out_of_time)))
+  overdue.sort()
+  prove every id: Int {
+    @times_queued(id) + overdue.count(late => late == id) == (old self).times_queued(id)
   }
+
+  refusals = overdue.map(id => Output.answer(id, :refused(:out_of_time)))
+  prove every id: Int {
+    refusals.count(output => ends_wait(output, id)) == overdue.count(late => late == id)
+  }
+
+  prove every id: Int {
+    refusals.count(output => is_answer_to(output, id)) == overdue.count(late => late == id)
+  }
+
+  outputs.append(refusals)
 }
 
 fn take_overdue(edit queue: Deque<Waiter>, now: Duration) -> List<RequestId> {
+  claim every id: Int {
+    times_in(queue, id) + result.count(late => late == id) == times_in(old queue, id)
+  }
+
   overdue = queue.filter(waiter => has_passed(waiter.deadline, now))
   queue.retain(waiter => not has_passed(waiter.deadline, now))
   overdue.map(waiter => waiter.request.id)

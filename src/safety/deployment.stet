@@ -7,7 +7,8 @@ part rules, archiving
 import /src/protocol/diary { Diary, Import }
 import /src/protocol/membership { Membership, Renewal, View }
 import /src/protocol/node {
-  Input, Node, Output, Snapshot, diary_of, is_accounted_for, serves_nobody, stamp_of,
+  Input, Node, Output, Snapshot, diary_of, ends_wait, is_accounted_for, is_answer_to, serves_nobody,
+  stamp_of,
 }
 import /src/protocol/records {
   Answer, NodeId, RecordCopy, Request, RequestId, Sample, Stamp, Version, blank, blank_copy,
@@ -61,6 +62,7 @@ pub type Deployment {
     }
   }
   claim every id, request in @requests { request.id == id }
+  claim every id: Int { occurs_at_most(Int(0 <= id < @requests.size), @machines, id) }
   // The archive has the service's views and the nodes' diaries, and explains all that's been sent.
   claim @archive.views.size == @membership.view.epoch + 1
     and is_true_view(@archive.views, @membership.view)
@@ -99,6 +101,12 @@ pub type Deployment {
       is_explained(output, diary_of(machine.node.replicas, @sample), @requests, @sample)
     }
   }
+
+// True if all the nodes together have at most this many waits and answers for the request.
+spec fn occurs_at_most(limit: Int, machines: [Machine], id: Int) -> Bool {
+  machines.sum(machine => machine.node.waits(machine.outputs, id)) <= limit
+    and machines.sum(machine => machine.node.answers(machine.outputs, id)) <= limit
+}
 
 // True if the output is about another record, or the diary has it for the request that it names.
 spec fn is_explained(output: Output, diary: Diary, requests: [Request], sample: Sample) -> Bool {

@@ -29,6 +29,14 @@ spec fn Deployment.shows(self, output: Output, stamp: Stamp) -> Bool {
   output is :answer(id, answer) and @request(id) is not none and answer.reached() == stamp
 }
 
+spec fn Machine.answers_to(self, id: RequestId) -> Int {
+  @outputs.count(output => is_answer_to(output, id))
+}
+
+spec fn Machine.waits_ended(self, id: RequestId) -> Int {
+  @outputs.count(output => ends_wait(output, id))
+}
+
 spec fn Deployment.expects(self, id: RequestId, version: Stamp) -> Bool {
   @request(id) is some(request)
     and request.operation is :update(_, expected)
@@ -199,6 +207,26 @@ pub proof fn removed_nodes_stay_out(world: Deployment, id: NodeId, joined: Size,
   if world.membership.view.members.has(id) {
     stays_a_member(world.archive, id, joined, epoch, world.membership.view.epoch)
   }
+}
+
+// Rule 10. No request is answered twice, or carried out twice. `Node.handle` claims that none runs
+// out of time early.
+pub proof fn nothing_happens_twice(world: Deployment, id: RequestId) {
+  claim world.machines.sum(machine => machine.answers_to(id)) <= 1
+  claim world.machines.sum(machine => machine.waits_ended(id)) <= 1
+
+  prove occurs_at_most(Int(id < world.requests.size), world.machines, id)
+
+  sum_le(
+    world.machines,
+    machine => machine.answers_to(id),
+    machine => machine.node.answers(machine.outputs, id),
+  )
+  sum_le(
+    world.machines,
+    machine => machine.waits_ended(id),
+    machine => machine.node.waits(machine.outputs, id),
+  )
 }
 
 // The rest are steps toward those.
