@@ -11,7 +11,8 @@ import /src/protocol/node {
   stamp_of,
 }
 import /src/protocol/records {
-  Answer, NodeId, RecordCopy, Request, RequestId, Sample, Stamp, Version, blank, blank_copy,
+  Answer, NodeId, RecordCopy, Refusal, Request, RequestId, Sample, Stamp, Version, blank,
+  blank_copy,
 }
 import /src/protocol/replica { Message }
 import ./archive {
@@ -101,6 +102,21 @@ pub type Deployment {
       is_explained(output, diary_of(machine.node.replicas, @sample), @requests, @sample)
     }
   }
+  claim every machine in @machines { machine.has_announced_writes(@sample) }
+
+spec fn Machine.has_announced_writes(self, sample: Sample) -> Bool {
+  opaque
+  every stamp, write in diary_of(@node.replicas, sample).writes {
+    @outputs.has(:began(write.request.id, stamp))
+  }
+}
+
+proof fn writes_stay_announced(before: Machine, after: Machine, outputs: [Output], sample: Sample) {
+  require before.has_announced_writes(sample), after.node.announces_writes(outputs)
+  require identical(after.node.given.start, before.node.replicas)
+  require identical(after.outputs, before.outputs + outputs)
+  claim after.has_announced_writes(sample)
+}
 
 // True if all the nodes together have at most this many waits and answers for the request.
 spec fn occurs_at_most(limit: Int, machines: [Machine], id: Int) -> Bool {
@@ -270,6 +286,8 @@ pub fn Deployment.deliver(edit self, id: NodeId, input: Input) -> List<Output> {
   )
   @archive = proof_only(after_input(@archive, before.machines[id].node, node, outputs, @sample))
   @machines[id].outputs.extend(outputs)
+  proof writes_stay_announced(before.machines[id], @machines[id], outputs, @sample)
+  prove every machine in @machines { machine.has_announced_writes(@sample) }
   prove every machine in @machines { is_archived(@archive, machine.node, @sample) }
   prove every output in outputs { is_accounted_for(output, node.replicas, node.given) }
   prove (@membership.view.members.has(id) and before.machines[id].node.has_caught_up())

@@ -147,7 +147,40 @@ pub proof fn lost_updates_stay_lost(world: Deployment, update: RequestId, stamp:
   }
 }
 
-// An update is only reported lost once a newer write of the record has begun.
+// Rule 5. A request that's refused never begins a write, before or after, so no read returns it.
+// That includes an update whose client is told that it lost, as its time ran out.
+pub proof fn refusals_have_no_effect(
+  world: Deployment,
+  id: RequestId,
+  refusal: Refusal,
+  stamp: Stamp,
+) {
+  require world.told(id, :refused(refusal))
+  claim not world.began(id, stamp)
+
+  if world.began(id, stamp) {
+    nothing_happens_twice(world, id)
+    author = stamp.author
+    refuser = world.machines.find_where(
+      machine => machine.outputs.has(:answer(id, :refused(refusal)))
+    ) else never
+    prove world.machines[author].outputs.has(:began(id, stamp))
+    prove world.machines[author].waits_ended(id) >= 1
+    prove world.machines[refuser].waits_ended(id) >= 1
+    sum_without(world.machines, author, machine => machine.waits_ended(id))
+    if author == refuser {
+      outputs = world.machines[author].outputs
+      at = outputs.find_where(output => output == :began(id, stamp)) else never
+      prove outputs.without(at).has(:answer(id, :refused(refusal)))
+      prove outputs.without(at).count(output => ends_wait(output, id)) >= 1
+      prove world.machines[author].waits_ended(id) >= 2
+    } else {
+      prove any machine in world.machines.without(author) { machine.waits_ended(id) >= 1 }
+    }
+  }
+}
+
+// An update that has begun is only reported lost once a newer write of the record has begun.
 pub proof fn updates_only_lose_to_rivals(world: Deployment, update: RequestId, stamp: Stamp) {
   require world.told(update, :lost(stamp))
   claim any request in world.requests {
