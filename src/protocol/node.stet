@@ -449,6 +449,18 @@ fn Node.serve_next(edit self, sample: Str, edit outputs: List<Output>) -> Bool {
       @writing[sample] = request.id
       prove diary_of(@replicas, sample).began(request, stamp_of(@replicas, sample))
       prove is_accounted_for(:began(request.id, stamp_of(@replicas, sample)), @replicas, @given)
+
+      // The only new write is the one that has just been announced.
+      prove outputs.has(:began(request.id, stamp_of(@replicas, sample)))
+      prove every output in old outputs { outputs.has(output) }
+      prove every other, held in @replicas {
+        every stamp, write in held.diary.writes {
+          diary_of(old @replicas, other).writes.get(stamp) == write
+            or (stamp == stamp_of(@replicas, sample) and write.request.id == request.id)
+        }
+      }
+
+      prove if (old self).announces_writes(old outputs) { @announces_writes(outputs) }
     }
   }
 
