@@ -16,6 +16,7 @@ Each run prints its history, lists the replayed writes, and checks the rules in 
     tmp/main run examples/competing-updates.txt --show messages
     tmp/main run examples/replaced-nodes.txt
     tmp/main random 7 --nodes 7 --crashes 2 --loss 10
+    tmp/main random 7 --cuts 3 --deadline 30ms
     tmp/main sweep 1 1000 --samples 1 --writes 50
     tmp/main sweep 1 1000 --nodes 3 --joins 5 --crashes 7
 
@@ -27,7 +28,8 @@ By default, each fault strikes a node that has just been asked to write. `--cuts
 down between two nodes, `--bystanders` aims some faults at any node, and `--rivals` gives some of
 those writers a rival that writes the same record from beyond a cut link. `--requests` counts
 such a pair as one request. `--joins` starts newcomers at drawn times, and about a quarter of them
-are struck by one of the faults just after they ask to join.
+are struck by one of the faults just after they ask to join. `--deadline` gives every read and update
+a time limit, as `within` does in a script.
 
 The first run's report includes these lines:
 
@@ -61,6 +63,12 @@ word that begins with `#` starts a comment, so `shelf#2` is a name. Packets take
 | `cut NODE TIME` | Its link to one other node is down. |
 | `freeze TIME` | A stall that stops its clock too. Leases can't tolerate that, so examples/stopped-clock.txt shows the checks catching a stale read. |
 
+A `read` or an `update` may end with `within TIME`, as in `15ms n0 read oat within 30ms`. If it's
+still waiting when its node next looks after that long, a read is *refused* and an update is *lost*,
+"as its time ran out", and Totals has a line such as `out of time: 2`. Neither has had any effect, so
+the client can start afresh. **An update that has already begun doesn't run out of time,** since it
+may still take effect. Its client waits for the true answer, as NOTES.md explains.
+
 ## What's proved
 
 These hold for the real nodes and the real membership service, with any number of nodes and records,
@@ -75,14 +83,17 @@ Start with src/safety/rules.stet. The numbers are those of the rules in NOTES.md
 4. No read returns, and no successful write has, a version between a successful update and the
    version that it was based on.
 5. A read returns the blank record or what a client asked to write to that record, and never a
-   version that was reported lost. An update is only reported lost once a newer write has begun.
+   version that was reported lost. An update that has begun is only reported lost once a newer write
+   has begun too. A request that's refused or runs out of time never begins a write at all.
 6. While a node's lease runs, it's a member and is in every node's view, unless that view is from
    before it joined. A node that has been removed stays out, and neither reads nor begins a write.
-   One that has caught up and has a lease refuses nobody.
+   One that has caught up and has a lease refuses nobody, unless their time has run out.
 7. (This one is only tested.)
 8. A newcomer neither reads nor begins a write until it has caught up.
 9. Every member that has caught up holds each record at least as new as any client has been told of,
    whichever nodes are gone. There's always such a member, though it may have crashed.
+10. A request only runs out of time if it has a limit, and that long has passed on its node's clock
+    since the node got it. No request is carried out twice, or answered twice.
 
 It's also proved that each answer suits the request that it names, that each replica gets only its
 own record's messages, and that a node's view only moves forward and reaches all its replicas.
@@ -90,27 +101,29 @@ own record's messages, and that a node's view only moves forward and reaches all
 The proofs stop at `Node.handle` and `Membership.renew`. They assume that whatever calls those gives
 each request a new id, delivers only what was sent, and takes a renewal only to the node that it's
 for. They also assume that the clocks start together, and that no node's runs slower than the
-service's, which is what `freeze` breaks. They don't rule out a node that panics, one that never
-answers, or a newcomer that never catches up.
+service's, which is what `freeze` breaks. They don't rule out a node that panics, one that answers
+late or never, or a newcomer that never catches up.
 
 ## What's only tested
 
 - That the simulator meets those assumptions.
 - Rule 7: that writes finish, that the survivors end up agreeing, and that they answer every request.
 - That a newcomer does catch up, how soon, and that it refuses each request until then.
-- That no request is carried out or answered twice, and that a refused one had no effect.
-- That no node panics. This and the three points above are also tried, apart from the timing, with
+- That no node panics. This and the two points above are also tried, apart from the timing, with
   packets that come very late, many times, or to the wrong node.
+- That a waiting request does run out at its node's first look once its time is up, in the order
+  asked and after other refusals, and that the remaining requests keep their order.
 - That each record behaves as a single copy would. Histories of 300 requests are searched for an
   order that explains them, in which each lost update needs a rival that overlaps it.
 - The checker, the workload, the script reader and the report.
 
-Each run also checks its own history against rules 1 to 7, and rule 8 if a node joins. Rule 7's check
-covers rule 9. test/run.sh does so for 4,000 seeds, 1,500 of them with joins. slow/planted-bugs.py,
-which the gate doesn't run, confirms that those sweeps notice nine planted bugs. Five are about
-newcomers, including one that serves too early, and two are about epochs. A sweep with the default
-options rarely notices those two. No sweep has noticed a replica that accepts messages from a newer
-epoch, or a newcomer that copies from a node that has been removed, and the proofs refuse both.
+Each run also checks its own history against rules 1 to 7, and rule 8 if a node joins. Rule 7's
+check covers rule 9. test/run.sh does so for 5,000 seeds, 2,000 of them with joins and 1,000 with
+deadlines. slow/planted-bugs.py, which the gate doesn't run, confirms that those sweeps notice nine
+planted bugs. Five are about newcomers, including one that serves too early, and two are about
+epochs. A sweep with the default options rarely notices those two. No sweep has noticed a replica
+that accepts messages from a newer epoch, or a newcomer that copies from a node that has been
+removed, and the proofs refuse both.
 
 ## Where things are
 
