@@ -65,8 +65,7 @@ pub type Node {
   pub readonly is_removed: Bool = false,
   pub readonly replicas: Map<Sample, Diarist> = Map(),  // A record that's missing here is blank.
   waiting: Map<Sample, Deque<Waiter>> = Map(),
-  // None in `waiting` is sooner, so most ticks needn't look there.
-  next_deadline: Duration? = none,
+  next_deadline: Duration? = none,  // Until then, a tick needn't search the queues.
   writing: Map<Sample, RequestId> = Map(),
   timeouts: Map<Sample, Timeout> = Map(),  // one for each copy that isn't valid
   donors_to_ask: Size = 1,
