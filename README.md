@@ -67,42 +67,47 @@ A `read` or an `update` may end with `within TIME`, as in `15ms n0 read oat with
 still waiting when its node next looks after that long, a read is *refused* and an update is *lost*,
 "as its time ran out", and Totals has a line such as `out of time: 2`. Neither has had any effect, so
 the client can start afresh. **An update that has already begun doesn't run out of time,** since it
-may still take effect. Its client waits for the true answer, as NOTES.md explains.
+may still take effect. Its client waits for the true answer, and gets none if the node crashes or is
+removed first, as NOTES.md explains.
 
 ## What's proved
 
-These hold for the real nodes and the real membership service, with any number of nodes and records,
-however messages are lost, repeated or reordered, and whoever joins, stalls, crashes or is removed.
-Start with src/safety/rules.stet. The numbers are those of the rules in NOTES.md.
+These hold for the code that the nodes and the membership service run, with any number of nodes and
+records, however their messages are lost, repeated or reordered, and whoever joins, stalls, crashes
+or is removed. The numbers are those of the rules in NOTES.md. To read the claims, start with
+src/safety/rules.stet.
 
 1. A replica never answers from an invalidated copy.
-2. A read never returns something older than a write or a read that has already been answered, and
-   a write that begins is newer than all of those.
-3. Of the conditional updates based on one version, at most one succeeds. That counts an update
-   that somebody read though its own client never got an answer.
-4. No read returns, and no successful write has, a version between a successful update and the
-   version that it was based on.
-5. A read returns the blank record or what a client asked to write to that record, and never a
-   version that was reported lost. An update that has begun is only reported lost once a newer write
-   has begun too. A request that's refused or runs out of time never begins a write at all.
-6. While a node's lease runs, it's a member and is in every node's view, unless that view is from
-   before it joined. A node that has been removed stays out, and neither reads nor begins a write.
-   One that has caught up and has a lease refuses nobody, unless their time has run out.
-7. (This one is only tested.)
-8. A newcomer neither reads nor begins a write until it has caught up.
-9. Every member that has caught up holds each record at least as new as any client has been told of,
-   whichever nodes are gone. There's always such a member, though it may have crashed.
+2. Once a client has read or written a version, no read that's asked later returns an older one, and
+   any write that's asked later gets a newer one.
+3. Of the conditional updates based on one version, at most one succeeds. An update that somebody
+   read counts as a success, even if its own client never got an answer.
+4. A successful update directly follows the version that it was based on. No version between the two
+   is ever read, or reported as written.
+5. A read returns the blank record or what a client asked to write to that record, and never an
+   update that was reported lost. A request that's refused or runs out of time writes nothing. An
+   update that has begun is only reported lost once a newer write has begun too.
+6. A node isn't removed while its lease runs, and until then every node that has heard of it counts
+   it as a member. Once removed, it stays out, answers no read and begins no write. A node that has
+   caught up and has a lease refuses nobody, unless their time has run out.
+7. That the survivors finish a crashed author's write, and agree, is only tested.
+8. A newcomer answers no read and begins no write until it has caught up.
+9. Every member that has caught up holds each record at least as new as any client has been told of.
+   The last such member is never removed, but it may crash and take the records with it.
 10. A request only runs out of time if it has a limit, and that long has passed on its node's clock
     since the node got it. No request is carried out twice, or answered twice.
 
-It's also proved that each answer suits the request that it names, that each replica gets only its
-own record's messages, and that a node's view only moves forward and reaches all its replicas.
+It's also proved that each answer suits its request, that a message about one record never reaches
+another record's replica, and that a node never goes back to an older membership.
 
-The proofs stop at `Node.handle` and `Membership.renew`. They assume that whatever calls those gives
-each request a new id, delivers only what was sent, and takes a renewal only to the node that it's
-for. They also assume that the clocks start together, and that no node's runs slower than the
-service's, which is what `freeze` breaks. They don't rule out a node that panics, one that answers
-late or never, or a newcomer that never catches up.
+The proofs don't rule out a node that panics, one that answers late or never, or a newcomer that
+never catches up. They stop at `Node.handle` and `Membership.renew`, and assume the following:
+
+- Each request reaches one node, once, with a new id. So a client that asks again makes a new
+  request, and a write that's asked twice may happen twice.
+- The network delivers only what was sent, and takes a lease's renewal only to the node that it's for.
+- The membership service never loses its state, and no node restarts without its own.
+- The clocks start together, and no node's runs slower than the service's. `freeze` breaks this.
 
 ## What's only tested
 
@@ -111,6 +116,7 @@ late or never, or a newcomer that never catches up.
 - That a newcomer does catch up, how soon, and that it refuses each request until then.
 - That no node panics. This and the two points above are also tried, apart from the timing, with
   packets that come very late, many times, or to the wrong node.
+- That a node serves each record's requests in the order asked.
 - That a waiting request does run out at its node's first look once its time is up, in the order
   asked and after other refusals, and that the remaining requests keep their order.
 - That each record behaves as a single copy would. Histories of 300 requests are searched for an
