@@ -46,3 +46,57 @@ the lines.
   `nodes 2 / 0ms n0 cut n1 80ms / 0ms n0 write a x / 0ms n0 read a within 25ms`, the read runs out at
   30ms after `19ms n0 stall 11ms`, but at 40ms after `20ms n0 stall 10ms`.
 - Times are cut to whole microseconds, so `within 10.0005ms` is printed and treated as `within 10ms`.
+
+## 2027-01-08, a second look (5e6d31e)
+
+**Two bugs, both about what a run costs.** Each needs a large script. No wrong answer was found.
+
+### Bugs
+1. **One join and one long stall use more than 9 GB for 10,000 records.**
+
+       (echo 'nodes 1'; seq -f '0ms n0 write s%g shelf' 10000
+        echo '15ms n1 join'; echo '25ms n0 stall 5m') > flood.txt
+       tmp/main run flood.txt --show faults
+
+   - Right: n1 catches up when n0 wakes, and the run is small, since one newcomer needs one copy of
+     the records. With `isolate 5m` in place of the stall, it takes 0.1s and 30 MB.
+   - Seen: it had reached 9.8 GB and printed nothing when it was stopped after 6s. With `stall 10s`
+     it ends, using 2 GB, or 7.7 GB for 50,000 records. With one record, `--show messages` shows n0
+     sending n1 30,000 `COPY`s.
+   - The stall has to begin just after the join: one that begins at 5ms costs nothing. NOTES.md says
+     that the history keeps each copy of the records, but not that one join can make thousands.
+2. **Splitting 100 nodes into two halves takes three minutes, for ten writes.**
+
+       (echo 'nodes 100'
+        for a in $(seq 0 49); do for b in $(seq 50 99); do echo "0ms n$a cut n$b 60s"; done; done
+        for i in $(seq 0 9); do echo "${i}ms n$i write s$i x"; done) > split.txt
+       tmp/main run split.txt --show faults
+
+   - Right: the same report in seconds. A scratch build, which sends the same packets, printed it
+     byte for byte in 7s. A split is a usual thing to try, and `cut` is the only way to write one.
+   - Seen: 183s. The same split takes 27s with 60 nodes, and 0.8s with 20.
+
+### What was tried
+- 8,000 sweeps of 5 seeds beyond the last review's options: loss and duplicates up to 100%, leases up
+  to 5s, delays up to 1s, up to 30 nodes, and drawn freezes. None panicked, and a check failed only
+  with a freeze or a loss of 90% or more. 27 were stopped after 10s, and so weren't judged.
+- 43,000 drawn runs, for the generator's promises: the numbers of requests, joins and crashes, no
+  crash of the only running node, and the same draws with `--deadline`. All held.
+- 35,000 runs with joins, no faults and leases down to 1ms. Each newcomer that stayed a member caught
+  up within 74ms, where NOTES.md promises 100ms.
+- Scripts that are empty, doubled, not UTF-8, piped in or reached through a link, and a report fed
+  back as a script. Scripts with 200,000 writes to one record or to as many, 200,000 requests to a
+  stalled node, and 100,000 cuts each took under 10s.
+
+### For the owner to decide
+The four gaps above still stand. README.md or NOTES.md names these three too.
+
+5. **A client that repeats an unanswered write can undo somebody else's update.**
+   `nodes 3 / 0ms n0 write oat shelf-1 / 1ms n0 crash / 200ms n1 update oat shelf-2 if v2.n0 /
+   300ms n2 write oat shelf-1 / 400ms n1 read oat`. The first write is replayed, though its client
+   is never told. The repeat at 300ms writes it again, so the read finds shelf-1 and not shelf-2.
+6. **A run that gives up doesn't say so, and looks like a fault in the protocol.** `sweep 1 200
+   --loss 95` fails five seeds, as in `seed 121: … FAILED: n4 ended with sample-0 v1.n3 still
+   unreadable`. Nothing tells that apart from a write that could never finish.
+7. **Idle time costs real time.** `nodes 5 / 0ms n0 write a x / 168h n1 read a`, a read one week
+   later, takes 95s.
