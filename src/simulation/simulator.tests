@@ -49,6 +49,42 @@ test "a node that was removed behind its back refuses to read" {
     == (300ms, Answer.refused(:no_lease))
 }
 
+// The lengths allow for a node's wait for its next tick, when it renews.
+test "outages of every node cost no member, if all are back within a lease of the first" (
+  seed: Int,
+) {
+  var rng = random.new(seed), steps: List<Step> = [writes(0ms)], at = 5ms
+  (node_count, lease) = (rng.between(2, 6), rng.between(20, 200) * 1ms)
+  for _ in 0..rng.between(1, 3) {
+    shortest = lease + rng.below(300) * 1ms
+    for node in 0..node_count {
+      length = shortest + rng.below((lease - tick_interval).ms()) * 1ms
+      steps.push(suffers(at, node, if rng.chance(0.5) { :isolate(length) } else { :stall(length) }))
+    }
+
+    at += shortest + lease * 2 + rng.below(20) * 1ms
+  }
+
+  expect run(Scenario { node_count, steps, lease }).survivors.size == node_count
+
+  // So any one of them is enough to keep the record.
+  last = rng.below(node_count)
+  for node in 0..node_count {
+    if node != last { steps.push(suffers(at, node, :crash)) }
+  }
+
+  history = run(Scenario { node_count, steps: steps + [reads(at + lease * 3, last)], lease })
+  expect history.calls()[1].answer == :found(by_n0)
+}
+
+// With a lease that's shorter than a tick, every renewal is late.
+test "a crashed member is removed within two leases and two ticks, however short the lease" {
+  (node_count, lease) = (each(2, 5), each(1..=25) * 1ms)
+  entries = run(Scenario { node_count, steps: [suffers(0ms, 1, :crash)], lease }).entries
+  removal = entries.first_where(entry => entry.node == 1 and entry.event is :removed(_, _))
+  expect removal is some(entry) and lease <= entry.at <= (lease + tick_interval) * 2
+}
+
 test "overlapping freezes stop the clock just once" {
   freeze = suffers(0ms, 2, :freeze(200ms))
   steps = [freeze, freeze, suffers(0ms, 2, :isolate(1s)), reads(299ms, 2), reads(300ms, 2)]
