@@ -13,13 +13,15 @@
 3. Of competing conditional updates based on one version, at most one succeeds.
 4. A conditional update never overwrites a write that its client hadn't seen.
 5. A read only returns what somebody wrote, and never an update whose client was told that it lost.
-6. A node is removed only after its permission to read (its lease) has expired.
+6. No node serves without a permission to read (its lease), or is removed while that runs.
 7. If a write's author crashes, the survivors finish or replace the write, and end up agreeing.
 8. A newcomer serves no client until it holds every record at least as new as any client has been
    told of.
 9. No completed write is lost while a member that has caught up survives, even once every original
    node is gone.
 10. No request runs out of time early, or is answered twice.
+11. A crashed member is removed in the end, while one that has caught up keeps renewing, however
+    short the lease.
 
 ## Other rules
 - Where Hermes's usual rules would break rule 4 or 5, the rule wins. That makes two differences:
@@ -56,6 +58,9 @@
 - A newcomer that hasn't heard of its removal may still take the records, but has no lease to serve.
 - Only a renewal from a member that has caught up removes expired members, so the last such member
   is never removed. No majority is needed: one survivor carries on alone.
+- A renewal is late if it reaches the service at or after the end of that member's lease. The extra
+  time that it starts goes to every other member that has had none since it last renewed, even one
+  that's still catching up, or whose lease would have lasted as long.
 - The survivors are the live members that have caught up. A run with none passes. If there is one,
   a live member that's still catching up fails rule 7's check.
 - Joins aren't counted among `--requests`. No drawn crash strikes the only running node, but one may

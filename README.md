@@ -70,6 +70,24 @@ the client can start afresh. **An update that has already begun doesn't run out 
 may still take effect. Its client waits for the true answer, and gets none if the node crashes or is
 removed first, as NOTES.md explains.
 
+## Which outages cost members
+
+When a member that has caught up renews after its own lease has expired, the others may be coming
+back too. So none of them is removed for one lease's length. Each gets this extra time only once,
+until it next renews, and it extends nobody's lease. An outage that outlasts every lease thus costs
+no member, if the service hears from them all less than a lease after the first. Writes wait for a
+crashed member during its extra time too.
+
+A member is still removed for good, even if it's running and holds the records, when:
+
+- Its lease expires while a member that has caught up renews on time. That includes an outage of
+  every node, if one of them is back just before its own lease ends and just after the others' have.
+- It's heard from a lease or more after the first one back.
+- A second outage strikes before it has renewed again, and outlasts the extra time that it was given.
+  That can happen to a node that has just come back, if another's late renewal followed its own.
+
+So a cluster can still shrink to one member, and a crash of that one then loses every record.
+
 ## What's proved
 
 These hold for the code that the nodes and the membership service run, with any number of nodes and

@@ -21,7 +21,7 @@ BUGS = [
     ("any validation makes a copy valid", "replica.stet",
      "if stamp == @held.stamp { @make_valid() }", "if stamp <= @held.stamp { @make_valid() }"),
     ("a member is removed a moment early", "membership.stet",
-     "member == node or now < @expiries[member]", "member == node or now + 2ms < @expiries[member]"),
+     "now < @expiries[member]", "now + 2ms < @expiries[member]"),
     ("a newcomer serves as soon as it has a lease", "node.stet",
      "not @is_removed and @has_caught_up()", "not @is_removed"),
     ("a newcomer counts itself caught up as soon as it's admitted", "node.stet",

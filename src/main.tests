@@ -39,7 +39,8 @@ test "each other example shows what its comment says" with scenarios {
 test "a run shows what its last faults lead to" with scenarios {
   (script, exit_code, line) = each(
     ("0ms n1 freeze 95ms", 1, "at 101ms, n1 was removed with 94ms of its lease left"),
-    ("0ms n0 isolate 1005ms\n0ms n1 isolate 1005ms", 0, "survivors: n0\n"),
+    ("0ms n0 isolate 1005ms\n0ms n1 isolate 1005ms", 0, "survivors: n0, n1\n"),
+    ("0ms n0 isolate 1005ms\n0ms n1 isolate 1105ms", 0, "survivors: n0\n"),
     ("0ms n1 freeze 300ms\n300ms n1 write oat bench\n300ms n1 read oat", 1, "reads: 1 refused"),
   )
 

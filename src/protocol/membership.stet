@@ -21,6 +21,8 @@ pub type Membership {
   pub readonly lease: Duration,
   // For each node that has ever been a member, by the service's clock.
   pub readonly expiries: Map<NodeId, Duration>,
+  // When each node's extra time ends, if it has had any since it last renewed. This is no lease.
+  pub readonly reprieves: Map<NodeId, Duration> = Map(),
 }
   claim every member in @view.members { @expiries.has(member) }
 
@@ -35,6 +37,10 @@ pub fn Membership.new(node_count: Size, lease: Duration) -> Membership {
 // caught up, this removes those that have expired. Removing them only here means that the cluster
 // always keeps a member that has the records.
 //
+// If its own lease had expired too, the others may be coming back from the same outage, so they get
+// one lease's length of extra time. Each gets it only once until it next renews, or a member that's
+// always late would keep a crashed one in for good.
+//
 // The node counts its lease from `asked_at`, by its own clock, and the service counts it from
 // `now`. So however long the messages take, the node stops serving before the service gives up on
 // it.
@@ -45,16 +51,32 @@ pub fn Membership.renew(
   has_caught_up: Bool,
   now: Duration,
 ) -> Renewal {
-  // Another member is removed exactly when its lease has expired and a member that has caught up
-  // renews. Nobody else is added.
+  // Another member is removed exactly when its lease and any extra time are over, and a member that
+  // has caught up renews. Nobody else is added.
   claim every other, expiry in old @expiries {
     if other != node {
-      is_pushed_out = has_caught_up and (old @view).members.has(node) and now >= expiry
+      is_spared = @reprieves.get(other) is some(end) and now < end
+      is_pushed_out =
+        has_caught_up and (old @view).members.has(node) and now >= expiry and not is_spared
       @view.members.has(other) == ((old @view).members.has(other) and not is_pushed_out)
     }
   }
 
   claim every member in @view.members { member == node or (old @view).members.has(member) }
+
+  // Extra time comes only from a late renewal by a member that has caught up. It lasts one lease,
+  // and doesn't change until its holder renews.
+  claim every other in (old @view).members {
+    is_late = has_caught_up and (old @view).members.has(node) and now >= (old @expiries)[node]
+    @reprieves.get(other)
+      == if other == node {
+        none
+      } else if is_late and not (old @reprieves).has(other) {
+        some(now + @lease)
+      } else {
+        (old @reprieves).get(other)
+      }
+  }
 
   // One epoch never has two sets of members.
   claim @view.epoch == old @view.epoch + 1 or identical(@view, old @view)
@@ -77,17 +99,35 @@ pub fn Membership.renew(
 
   if @has_removed(node) { return :removed }
   edit expiry = @expiries.get_or_insert(node, now + @lease)
+  had_expired = now >= expiry
   expiry = max(expiry, now + @lease)
+  _ = @reprieves.swap_remove(node)
 
   if not @view.members.has(node) {
     @view.members.add(node)
     @view.epoch += 1
   } else if has_caught_up {
-    members = @view.members.filter(member => member == node or now < @expiries[member])
+    if had_expired {
+      spec before = @reprieves
+      for member in @view.members {
+        invariant every other in @view.members {
+          is_new = other != node and not before.has(other) and not _rest.has(other)
+          @reprieves.get(other) == if is_new { some(now + @lease) } else { before.get(other) }
+        }
+
+        if member != node and not @reprieves.has(member) { @reprieves[member] = now + @lease }
+      }
+    }
+
+    members = @view.members.filter(member => member == node or @has_time_left(member, now))
     if members.size < @view.members.size { @view = View { epoch: @view.epoch + 1, members } }
   }
 
   :granted(@view, asked_at + @lease)
+}
+
+fn Membership.has_time_left(self, member: NodeId, now: Duration) -> Bool {
+  now < @expiries[member] or (@reprieves.get(member) is some(end) and now < end)
 }
 
 pub fn Membership.has_removed(self, node: NodeId) -> Bool {

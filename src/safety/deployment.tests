@@ -44,7 +44,7 @@ test "a write waits for a silent node to be removed, which then refuses to read"
 
   world.hurry(1, 1s)
   world.wait(50ms)
-  _ = world.extend_lease(1)
+  _ = world.extend_lease(0) + world.extend_lease(1)
   world.wait(50ms)
   replays = world.extend_lease(0) + world.extend_lease(1)
 
@@ -63,8 +63,10 @@ test "a newcomer takes over a record from the last original node" {
 
   fetch = world.deliver(1, :tick)
   _ = world.settle(fetch, [0, 1])
-  world.wait(100ms)
-  _ = world.extend_lease(1)
+  for _ in 0..2 {
+    world.wait(50ms)
+    _ = world.extend_lease(1)
+  }
 
   version = Version { stamp: Stamp { counter: 2, author: 0 }, location: "freezer" }
   expect world.membership.view.members == Set.of([1])
