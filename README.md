@@ -114,9 +114,13 @@ src/safety/rules.stet.
    The last such member is never removed, but it may crash and take the records with it.
 10. A request only runs out of time if it has a limit, and that long has passed on its node's clock
     since the node got it. No request is carried out twice, or answered twice.
+11. Once a silent member's lease and any extra time so far are over, two renewals by members that
+    have caught up remove it, if they're at least a lease apart. That holds however short the lease.
 
-It's also proved that each answer suits its request, that a message about one record never reaches
-another record's replica, and that a node never goes back to an older membership.
+The service is proved to give extra time and remove members exactly by the rule above, and to extend
+only the lease of the node that asks. It's also proved that each answer suits its request, that a
+message about one record never reaches another record's replica, and that a node never goes back to
+an older membership.
 
 The proofs don't rule out a node that panics, one that answers late or never, or a newcomer that
 never catches up. They stop at `Node.handle` and `Membership.renew`, and assume the following:
@@ -131,6 +135,8 @@ never catches up. They stop at `Node.handle` and `Membership.renew`, and assume 
 
 - That the simulator meets those assumptions.
 - Rule 7: that writes finish, that the survivors end up agreeing, and that they answer every request.
+- That an outage of every node costs no member if all are back in time, and how soon a crashed
+  member is removed in a whole run.
 - That a newcomer does catch up, how soon, and that it refuses each request until then.
 - That no node panics. This and the two points above are also tried, apart from the timing, with
   packets that come very late, many times, or to the wrong node.
@@ -156,4 +162,4 @@ removed, and the proofs refuse both.
 - src/simulation has the network and the simulator, and src/checker.stet judges their history.
 - src/safety has the rest of the proof. deployment.stet puts the real nodes under an adversary,
   argument.stet says why the protocol is safe, newcomers.stet why catching up is, and rules.stet has
-  what clients can rely on.
+  what clients can rely on. removal.stet has rule 11.
