@@ -776,3 +776,48 @@ test "a crashed member gets extra time only once" with scenarios {
 
   expect_passing_run(script, report)
 }
+
+test "a donor that wakes answers only the first FETCH that waited for it" with scenarios {
+  script = """
+    nodes 1
+    0ms n0 write oat shelf-1
+    15ms n1 join
+    25ms n0 stall 40ms
+    """
+
+  report = """
+    History
+          0.0ms  n0 is asked #0: write oat shelf-1
+          0.0ms  n0 begins #0 as v2.n0
+          0.0ms  n0 sends INV oat v2.n0 (shelf-1) in epoch 0 to nobody
+          0.0ms  n0 sends VAL oat v2.n0 in epoch 0 to nobody
+          0.0ms  n0 answers #0: wrote oat v2.n0
+         15.0ms  n1 asks to join
+         16.0ms  n1 is admitted; epoch 1 begins
+         20.0ms  n1 sends FETCH to n0
+         21.0ms  n0 gets FETCH from n1
+         25.0ms  n0 stalls for 40ms
+         30.0ms  n1 sends FETCH to n0
+         40.0ms  n1 sends FETCH to n0
+         50.0ms  n1 sends FETCH to n0
+         60.0ms  n1 sends FETCH to n0
+         65.0ms  n0 resumes
+         65.0ms  n0 gets FETCH from n1
+         65.0ms  n0 sends COPY [oat v2.n0 (shelf-1) readable] in epoch 1 to n1
+         65.0ms  n0 gets FETCH from n1
+         65.0ms  n0 gets FETCH from n1
+         65.0ms  n0 gets FETCH from n1
+         66.0ms  n1 gets COPY [oat v2.n0 (shelf-1) readable] in epoch 1 from n0
+         66.0ms  n1 has caught up
+
+    Replayed writes
+      none
+
+    Totals
+      writes: 1 done
+      survivors: n0, n1
+    """
+
+  expect result_of(script, "messages")
+    == CommandResult { stdout: "{report}\n\n{all_checks_pass}\n" }
+}
