@@ -156,6 +156,73 @@ test "a newcomer turns to another member if the oldest ones can't help" {
   expect catch_up_times(run_three(steps)) == [(3, 32ms)]
 }
 
+// When each copy of the records was sent, by whom and to whom.
+fn copies_sent(entries: [Entry]) -> List<(Duration, NodeId, NodeId)> {
+  entries.filter_map(entry => {
+    :sent_transfer(_, :snapshot(snapshot)) = entry.event else return none
+    (entry.at, entry.node, snapshot.newcomer)
+  })
+}
+
+test "however long donors pause, each sends each newcomer at most one copy on waking" (seed: Int) {
+  var rng = random.new(seed), steps: List<Step> = [writes(0ms)]
+  (node_count, join_count) = (rng.between(1, 3), rng.between(1, 4))
+  for node in node_count..node_count + join_count { steps.push(joins(15ms, node)) }
+  for node in 0..node_count {
+    // No FETCH can arrive at the very moment of waking, so each of these copies is for the backlog.
+    (from, until) = (rng.between(15, 45) * 1ms, rng.between(5, 100) * tick_interval + 500us)
+    length = until - from
+    fault: Fault = if rng.chance(0.5) { :stall(length) } else { :freeze(length) }
+    steps.push(suffers(from, node, fault))
+  }
+
+  max_delay = rng.between(1, 10) * 1ms
+  conditions = Conditions { max_delay, loss: rng.below(20), duplicates: rng.below(20) }
+  history = run(Scenario { node_count, steps, conditions, network_seed: seed })
+  expect history.still_catching_up.is_empty()
+
+  copies = copies_sent(history.entries)
+  for entry in history.entries {
+    if entry.event is not :resumed { continue }
+    on_waking = copies.filter(((at, donor, _)) => (at, donor) == (entry.at, entry.node))
+    expect on_waking.size == Set.of(on_waking).size
+  }
+}
+
+test "on waking, the first FETCH that can be served is answered, for each newcomer" {
+  var simulator = Simulator(Scenario { node_count: 1, steps: [] })
+  for step in [suffers(0ms, 0, :stall(5ms)), joins(0ms, 1), joins(0ms, 2)] { simulator.act(step) }
+  simulator.run_until(1ms)
+
+  // The news of the joins comes between the two rounds.
+  fetches = [1, 1, 2].map(newcomer => Input.transfer(:fetch(newcomer)))
+  news = Input.renewal(:granted(simulator.membership.view, 100ms))
+  for input in fetches + [news] + fetches { simulator.deliver(0, input) }
+  simulator.run_until(5ms)
+  expect copies_sent(simulator.entries) == [(5ms, 0, 1), (5ms, 0, 2)]
+  expect simulator.entries.count(entry => entry.event is :received_transfer(_)) == 6
+}
+
+test "a newcomer whose copy is lost gets another, even from a donor that stalls again" {
+  (second_stall, again) = each((0ms, 71ms), (28ms, 95ms))
+  steps = [
+    joins(15ms, 1),
+    suffers(25ms, 0, :stall(40ms)),
+    suffers(64ms, 0, :cut(1, 2ms)),
+    suffers(67ms, 0, :stall(second_stall)),
+  ]
+
+  history = run(Scenario { node_count: 1, steps })
+  expect copies_sent(history.entries) == [(65ms, 0, 1), (again, 0, 1)]
+  expect catch_up_times(history) == [(1, again + 1ms)]
+}
+
+test "a donor that's running answers every FETCH, even two at one time" {
+  conditions = Conditions { duplicates: 100 }
+  history = run(Scenario { node_count: 1, steps: [joins(5ms, 1)], conditions })
+  expect copies_sent(history.entries) == [(21ms, 0, 1), (21ms, 0, 1)]
+}
+
 test "writes finish while a newcomer is still catching up" {
   // The answer comes before the newcomer's next request for the records.
   expect answers([joins(5ms, 3), writes(12ms)]) == [(14ms, :written(by_n0.stamp))]
