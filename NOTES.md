@@ -52,6 +52,9 @@
   members each time. One that has caught up, and knows of the newcomer, sends all its copies,
   readable or not. The newcomer takes the first that come from a node that's still in its view.
 - All the records travel in one packet.
+- Of the `FETCH`es that waited during a stall or a freeze, a node answers only the first that it can
+  serve from each newcomer. The others still show as received. It answers each one that arrives once
+  it's running again, even in the same instant, so a newcomer whose copy is lost gets another.
 - A newcomer catches up if it stays a member and one that has caught up survives. Without faults
   that takes at most 100ms, unless `--max-delay` is above 15ms. Catching up begins no epoch, and
   copying a record isn't a replay.

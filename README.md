@@ -140,6 +140,7 @@ never catches up. They stop at `Node.handle` and `Membership.renew`, and assume 
 - That a newcomer does catch up, how soon, and that it refuses each request until then.
 - That no node panics. This and the two points above are also tried, apart from the timing, with
   packets that come very late, many times, or to the wrong node.
+- That a donor sends each newcomer one copy on waking, however many `FETCH`es waited for it.
 - That a node serves each record's requests in the order asked.
 - That a waiting request does run out at its node's first look once its time is up, in the order
   asked and after other refusals, and that the remaining requests keep their order.

@@ -23,13 +23,13 @@ BUGS = [
     ("a member is removed a moment early", "membership.stet",
      "now < @expiries[member]", "now + 2ms < @expiries[member]"),
     ("a newcomer serves as soon as it has a lease", "node.stet",
-     "not @is_removed and @has_caught_up()", "not @is_removed"),
+     "@lease_until and not @is_removed and @has_caught_up()", "@lease_until and not @is_removed"),
     ("a newcomer counts itself caught up as soon as it's admitted", "node.stet",
      "{ @stage = :catching_up }", "{ @stage = :caught_up }"),
     ("a node that's catching up is a donor", "node.stet",
-     "if @has_caught_up() and @view.members.has(newcomer)", "if @view.members.has(newcomer)"),
+     "@has_caught_up() and @view.members.has(newcomer)", "@view.members.has(newcomer)"),
     ("a donor needn't know of the newcomer", "node.stet",
-     "if @has_caught_up() and @view.members.has(newcomer)", "if @has_caught_up()"),
+     "@has_caught_up() and @view.members.has(newcomer)", "@has_caught_up()"),
     ("an unreadable copy arrives readable", "replica.stet",
      "if source.is_valid and source.version", "if source.version"),
 ]

@@ -35,3 +35,13 @@ sweep --deadline 1ms --requests 200 --samples 2 --writes 50 --loss 10 --crashes 
 # Thousands of reads wait at once, and some run out at every tick.
 "$PROGRAM" random --requests 200000 --writes 1 --lease 20s --crashes 3 --deadline 10s > out
 grep -q 'out of time' out
+
+# The only node with the records wakes to 30,000 FETCHes.
+{
+  echo 'nodes 1'
+  seq -f '0ms n0 write s%g shelf' 10000
+  printf '15ms n1 join\n25ms n0 stall 5m\n'
+} > stalled-donor.txt
+"$PROGRAM" run stalled-donor.txt --show messages > out
+test "$(grep -c 'sends COPY' out)" = 1
+test "$(grep -c 'gets FETCH' out)" = 30001

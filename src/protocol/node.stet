@@ -123,6 +123,11 @@ pub fn Node.has_caught_up(self) -> Bool { @stage == :caught_up }
 
 pub fn Node.has_only_valid_copies(self) -> Bool { @timeouts.is_empty() }
 
+// True if the node would answer this newcomer's request for the records.
+pub fn Node.is_donor_for(self, newcomer: NodeId) -> Bool {
+  not @is_removed and @has_caught_up() and @view.members.has(newcomer)
+}
+
 // `now` is the time by this node's own clock.
 pub fn Node.handle(edit self, take input: Input, now: Duration) -> List<Output> {
   // Without a lease, or before it has caught up, a node neither answers from its copies nor begins
@@ -211,7 +216,7 @@ pub fn Node.handle(edit self, take input: Input, now: Duration) -> List<Output> 
       prove serves_nobody(outputs)
       @advance(sample, now, edit outputs)
     }
-    :transfer(:fetch(newcomer)) => if @has_caught_up() and @view.members.has(newcomer) {
+    :transfer(:fetch(newcomer)) => if @is_donor_for(newcomer) {
       outputs.push(:transfer([newcomer], :snapshot(@snapshot_for(newcomer))))
     }
     :transfer(:snapshot(snapshot)) => if @accepts(snapshot) {

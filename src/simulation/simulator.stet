@@ -180,7 +180,21 @@ fn Simulator.resume(edit self, id: NodeId) {
   if @machines[id].status != :stalled(@now) { return }  // It crashed, or its stall was extended.
   @machines[id].status = :running
   @record(id, :resumed)
-  for input in replace(edit @machines[id].inbox, []) { @deliver(id, input) }
+
+  // A newcomer asks for the records at every tick, and one copy answers all those requests.
+  var answered = Set<NodeId>()
+  for input in replace(edit @machines[id].inbox, []) {
+    if input is :transfer(:fetch(newcomer)) and @machines[id].node.is_donor_for(newcomer) {
+      if answered.has(newcomer) {
+        @record(id, :received_transfer(:fetch(newcomer)))
+        continue
+      }
+
+      answered.add(newcomer)
+    }
+
+    @deliver(id, input)
+  }
 }
 
 fn Simulator.renew(edit self, id: NodeId, asked_at: Duration, has_caught_up: Bool) {
