@@ -22,3 +22,42 @@ test "packets are lost, duplicated and delayed as the conditions say" {
   expect fates.all(arrivals => arrivals.all(at => 1ms <= at <= 5ms))
   expect fates.any(arrivals => not arrivals.is_sorted())
 }
+
+data Break { node: NodeId, peer: NodeId?, until: Duration }
+
+test "a packet is lost exactly while some outage covers its way, however they overlap" (seed: Int) {
+  var rng = random.new(seed), network = Network(Conditions {}, 1), outages = List<Break>()
+  ends: List<Endpoint> = [:node(0), :node(1), :node(2), :membership_service]
+  for ms in 0..40 {
+    (now, node) = (ms * 1ms, rng.below(3))
+    peer: NodeId? = if rng.chance(0.8) { (node + rng.between(1, 2)) % 3 } else { none }
+    outage = Break { node, peer, until: now + rng.below(8) * 1ms }
+    network.cut(outage.node, outage.peer, outage.until)
+    outages.push(outage)
+
+    for from in ends {
+      for to in ends {
+        if from == to { continue }
+        is_cut = outages.any(it => {
+          now < it.until and [it.node, it.peer else it.node].all(id => [from, to].has(:node(id)))
+        })
+
+        expect network.send(from, to, now).is_empty() == is_cut
+      }
+    }
+  }
+}
+
+// If each packet went through the outages, this would be far beyond any test's limit.
+test "a packet costs no more for there being many outages, of either kind" {
+  var rng = random.new(1), network = Network(Conditions {}, 1)
+  (node_count, isolated) = (each(10, 1000), each(0.0, 0.5, 1.0))
+  for _ in 0..200_000 {
+    peer: NodeId? = if rng.chance(isolated) { none } else { rng.between(2, node_count - 1) }
+    network.cut(rng.between(2, node_count - 1), peer, rng.between(1, 3600) * 1s)
+  }
+
+  for ms in 0..200_000 {
+    expect network.send(:node(0), :node(1), ms * 1ms) == [(ms + 1) * 1ms]
+  }
+}
