@@ -84,6 +84,7 @@
   memory, which is about 750 bytes for each request with the default options. That includes every
   repeated invalidation, so 5,000 writes that wait out a lease of 10s take about 800 MB. It
   also includes each copy of the records, and the replays that each new epoch starts, so
-  `--nodes 1 --joins 300` takes about a minute and 8 GB.
+  `--nodes 1 --joins 300` takes about a minute and 8 GB. A packet costs the same however many links
+  are cut, but ten writes that wait out a minute's split of 100 nodes take about 4s and 1 GB.
 - A node goes through all its waiting requests at each tick where one may run out. So 100,000 reads
   that wait at once, and run out a few at a time over five minutes, take about 12s.

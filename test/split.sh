@@ -12,4 +12,6 @@ set -e
 ulimit -t 45
 "$PROGRAM" run split.txt > out
 grep -qx '  writes: 10 done' out
+
+# The whole report is 117 KB, most of it the cuts.
 test "$(cksum < out)" = '2500972243 117133'

@@ -12,24 +12,31 @@ pub data Conditions { max_delay: Delay = min_delay, loss: Percent = 0, duplicate
 
 pub type Endpoint = node(NodeId) | membership_service
 
-// Without a peer, the node is cut off from everything.
-data Outage { node: NodeId, peer: NodeId?, until: Duration }
-
-pub type Network { conditions: Conditions, rng: random.Rng, outages: List<Outage> = [] }
+pub type Network {
+  conditions: Conditions,
+  rng: random.Rng,
+  isolated_until: Map<NodeId, Duration> = Map(),
+  cut_until: Map<(NodeId, NodeId), Duration> = Map(),
+}
 
 pub fn Network.new(conditions: Conditions, seed: Int) -> Network {
   Network { conditions, rng: random.new(seed) }
 }
 
 // Loses what's sent either way from now on. Packets that are already in flight still arrive.
+// Without a peer, the node is cut off from everything.
 pub fn Network.cut(edit self, node: NodeId, peer: NodeId?, until: Duration) {
-  @outages.push(Outage { node, peer, until })
+  edit end = match peer {
+    some(other) => @cut_until.get_or_insert(link(node, other), until)
+    none => @isolated_until.get_or_insert(node, until)
+  }
+
+  end = max(end, until)
 }
 
 // Returns the time at which each copy of a packet arrives.
 pub fn Network.send(edit self, from: Endpoint, to: Endpoint, now: Duration) -> List<Duration> {
-  @outages.retain(outage => now < outage.until)
-  is_cut = @outages.any(outage => outage.covers(from, to) or outage.covers(to, from))
+  is_cut = @is_isolated(from, now) or @is_isolated(to, now) or @is_link_down(from, to, now)
   if is_cut or @rng.below(100) < @conditions.loss { return [] }
 
   copies = if @rng.below(100) < @conditions.duplicates { 2 } else { 1 }
@@ -37,6 +44,14 @@ pub fn Network.send(edit self, from: Endpoint, to: Endpoint, now: Duration) -> L
   List.filled_by(copies, _ => now + @rng.between(min_delay.micros(), longest) * 1us)
 }
 
-fn Outage.covers(self, near: Endpoint, far: Endpoint) -> Bool {
-  near == :node(@node) and if @peer is some(peer) { far == :node(peer) } else { true }
+fn Network.is_isolated(self, endpoint: Endpoint, now: Duration) -> Bool {
+  endpoint is :node(node) and @isolated_until.get(node) is some(until) and now < until
 }
+
+fn Network.is_link_down(self, from: Endpoint, to: Endpoint, now: Duration) -> Bool {
+  (:node(near), :node(far)) = (from, to) else return false
+  @cut_until.get(link(near, far)) is some(until) and now < until
+}
+
+// A link has the same name from either end.
+fn link(one: NodeId, other: NodeId) -> (NodeId, NodeId) { (min(one, other), max(one, other)) }
