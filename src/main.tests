@@ -821,3 +821,36 @@ test "a donor that wakes answers only the first FETCH that waited for it" with s
   expect result_of(script, "messages")
     == CommandResult { stdout: "{report}\n\n{all_checks_pass}\n" }
 }
+
+const silent = "--nodes 3 --loss 100 --requests 0 {calm}"
+
+test "a run that gives up says so at the end of its totals" with scenarios {
+  report = """
+    History
+      none
+
+    Replayed writes
+      none
+
+    Totals
+      survivors: n0, n1, n2
+      gave up: at 11055.0ms, before the nodes had settled
+    """
+
+  with_tool(() => {
+    expect run_command("random {silent}")
+      == CommandResult { stdout: "{report}\n\n{usual_checks_pass}\n" }
+  })
+}
+
+test "a sweep says which seeds gave up, and counts them by their checks" with scenarios {
+  line = "3 survivors, 0 replayed writes, gave up, ok"
+  with_tool(() => {
+    expect run_command("sweep 1 2 {silent}")
+      == CommandResult { stdout: "seed 1: {line}\nseed 2: {line}\n2 passed, 0 failed\n" }
+
+    failed = run_command("sweep 1 1 --nodes 2 --requests 1 --writes 100 --loss 100 {calm}")
+    expect failed.exit_code == 1 and failed.stdout.contains(" writes, gave up, FAILED: ")
+    expect failed.stdout.ends_with("\n0 passed, 1 failed\n")
+  })
+}
