@@ -1,4 +1,5 @@
 import ./checker
+import ./report
 import ./simulation/history { Entry }
 import ./simulation/simulator
 
@@ -227,6 +228,32 @@ test "a waiting request runs out at its node's first look once its time is up" (
       expect entry.at >= deadlines[id] and entry.at % 10ms == 0s and not begun.has(id)
     }
   }
+}
+
+type HeavyLoss = Int where 90 <= it <= 100
+
+test "a run that leaves work undone says that it gave up, and one that loses nothing doesn't" (
+  seed: Int,
+  joins: Few,
+  heavy: HeavyLoss,
+) {
+  loss = each(0, heavy)
+  workload = Workload { nodes: 3, joins, requests: 8, writes: 50, loss }
+  history = simulator.run(workload.scenario(seed))
+  violations = checker.check(history)
+  has_given_up = report.full(history, violations, :faults).contains("had settled\n\nChecks")
+  expect report.one_line(history, violations).contains(", gave up, ") == has_given_up
+
+  crashes = history.entries.filter(entry => entry.event is :suffered(:crash))
+  keeps_crashed_node = not history.survivors.is_empty() and crashes.any(crash => {
+    crash.node < workload.nodes
+      and not history.entries.any(
+        entry => entry.node == crash.node and entry.event is :removed(_, _)
+      )
+  })
+
+  if keeps_crashed_node or not violations.is_empty() or loss == 100 { expect has_given_up }
+  if loss == 0 { expect not has_given_up }
 }
 
 test "stopped clocks lead to stale reads, and the checker finds them" {
