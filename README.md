@@ -24,6 +24,11 @@ Each run prints its history, lists the replayed writes, and checks the rules in 
 seed and options always give the same run, and `random --help` lists the options. The exit code is
 0 if every check passes, 1 if one fails, and 2 for a wrong command line or script.
 
+A run gives up if its nodes don't settle, as can happen with `--loss 95`. Totals then ends with a
+line such as `gave up: at 11055.0ms, before the nodes had settled`, and a sweep's line has `gave up, `
+before its `ok` or `FAILED`. The checks still judge the run as it stood, and decide the exit code. So
+such a run may fail only for want of time, or pass without having shown much.
+
 By default, each fault strikes a node that has just been asked to write. `--cuts` adds links that go
 down between two nodes, `--bystanders` aims some faults at any node, and `--rivals` gives some of
 those writers a rival that writes the same record from beyond a cut link. `--requests` counts
@@ -146,6 +151,7 @@ never catches up. They stop at `Node.handle` and `Membership.renew`, and assume 
   asked and after other refusals, and that the remaining requests keep their order.
 - That each record behaves as a single copy would. Histories of 300 requests are searched for an
   order that explains them, in which each lost update needs a rival that overlaps it.
+- That a run says so when it gives up.
 - The checker, the workload, the script reader and the report.
 
 Each run also checks its own history against rules 1 to 7, and rule 8 if a node joins. Rule 7's

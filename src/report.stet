@@ -24,7 +24,8 @@ pub fn one_line(history: History, violations: [Violation]) -> Text {
   survivors = history.survivors.size.with_noun("survivor", "survivors")
   replayed = replays.find(history.entries).size.with_noun("replayed write", "replayed writes")
   outcome = if violations.first() is some(first) { "FAILED: {first.detail}" } else { "ok" }
-  "{survivors}, {replayed}, {outcome}"
+  gave_up = if history.gave_up_at is none { "" } else { "gave up, " }
+  "{survivors}, {replayed}, {gave_up}{outcome}"
 }
 
 fn section(title: Str, lines: [Text]) -> Text {
@@ -173,6 +174,10 @@ fn totals(history: History, calls: [Call]) -> List<Text> {
   lines.push("survivors: {node_names(history.survivors.map(survivor => survivor.node))}")
   if not history.still_catching_up.is_empty() {
     lines.push("still catching up: {node_names(history.still_catching_up)}")
+  }
+
+  if history.gave_up_at is some(at) {
+    lines.push("gave up: at {milliseconds(at)}, before the nodes had settled")
   }
 
   lines

@@ -35,6 +35,7 @@ pub data History {
   entries: List<Entry>,
   survivors: List<Survivor>,
   still_catching_up: List<NodeId> = [],  // the other live members
+  gave_up_at: Duration? = none,          // when the run ended, if the nodes hadn't settled by then
 }
 
 // A request, and what became of it.

@@ -69,7 +69,8 @@ pub fn run(scenario: Scenario) -> History {
     }
   }
 
-  History { entries: take simulator.entries, survivors, still_catching_up }
+  gave_up_at: Duration? = if simulator.is_settled(quiet_at) { none } else { simulator.now }
+  History { entries: take simulator.entries, survivors, still_catching_up, gave_up_at }
 }
 
 fn Simulator.new(scenario: Scenario) -> Simulator {
