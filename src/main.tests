@@ -854,3 +854,31 @@ test "a sweep says which seeds gave up, and counts them by their checks" with sc
     expect failed.stdout.ends_with("\n0 passed, 1 failed\n")
   })
 }
+
+test "a script that's over a limit exits with 2, and gives the line and the limit" with scenarios {
+  too_many = "a run may have at most 1,000 nodes, counting newcomers"
+  too_late = "a step must begin and end within 168h"
+  (script, complaint) = each(
+    ("nodes 1000\n0ms n0 read oat\n5ms n1000 join\n", "line 3: {too_many}"),
+    ("nodes 3\n0ms n0 write oat shelf-1\n167h n1 stall 61m\n", "line 3: {too_late}"),
+  )
+
+  expect result_of(script, "faults")
+    == CommandResult { exit_code: 2, stderr: "hermes: {complaint}\n" }
+}
+
+test "an option that's over a limit exits with 2, and gives the limit" with scenarios {
+  command = each("random", "sweep 1 2")
+  (options, complaint) = each(
+    ("--max-gap 61m", "--max-gap: must be at most 1h"),
+    ("--lease 3600001ms", "--lease: must be at most 1h"),
+    ("--max-delay 61m", "--max-delay: must be at most 1h"),
+    ("--nodes 1001", "at most 1,000 nodes"),
+    ("--nodes 999 --joins 2", "at most 1,000 nodes"),
+  )
+
+  with_tool(() => {
+    result = run_command("{command} {options} --requests 0 {calm}")
+    expect result.exit_code == 2 and result.stdout == "" and result.stderr.contains(complaint)
+  })
+}
