@@ -23,6 +23,15 @@ pub data BadLine { number: Int, problem: Problem }
 data Line { number: Int, step: Step }
 
 pub fn parse(text: Str) -> Scenario {
+  // No script gets past the limits, whatever its lines and their order.
+  claim if succeeds {
+    result.node_count + result.steps.count(step => step.action == :join) <= 1000
+  }
+
+  claim if succeeds {
+    every step in result.steps { step.at <= 168h and step.ends_at() <= 168h }
+  }
+
   has_join = text.lines().any(line => words_before_comment(line) is [_, _, "join"])
   var node_count: NodeCount? = none, lines = List<Line>()
   for index, line in text.lines() {

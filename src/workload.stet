@@ -57,6 +57,10 @@ type Generator {
 }
 
 pub fn Workload.scenario(self, seed: Int) -> Scenario {
+  // No options get past the limits.
+  claim result.node_count + @joins <= 1000
+  claim result.lease <= 1h and result.conditions.max_delay <= 1h and @max_gap <= 1h
+
   var turns = List<Turn>(), rng = random.stream(seed, 1)
   turns.grow_by(@stalls, :fault(:stall))
   turns.grow_by(@crashes, :fault(:crash))
