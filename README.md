@@ -75,6 +75,18 @@ the client can start afresh. **An update that has already begun doesn't run out 
 may still take effect. Its client waits for the true answer, and gets none if the node crashes or is
 removed first, as NOTES.md explains.
 
+## Limits
+
+These are refused with exit code 2:
+
+- More than 1,000 nodes, counting newcomers, in a script or in the options.
+- A script's step that begins or ends after 168h.
+- `--lease`, `--max-delay` or `--max-gap` above 1h.
+
+`within` and `--deadline` have no upper limit. **A run inside the limits can still take minutes and
+gigabytes,** since it simulates every 10ms on every node and keeps its whole history. NOTES.md has
+some figures.
+
 ## Which outages cost members
 
 When a member that has caught up renews after its own lease has expired, the others may be coming

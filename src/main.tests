@@ -873,12 +873,21 @@ test "an option that's over a limit exits with 2, and gives the limit" with scen
     ("--max-gap 61m", "--max-gap: must be at most 1h"),
     ("--lease 3600001ms", "--lease: must be at most 1h"),
     ("--max-delay 61m", "--max-delay: must be at most 1h"),
-    ("--nodes 1001", "at most 1,000 nodes"),
+    ("--max-delay 36000y", "--max-delay: must be at most 1h"),
+    ("--nodes 1001", "--nodes must be 1 to 1000"),
+    ("--joins 100000000000", "at most 1,000 nodes"),
     ("--nodes 999 --joins 2", "at most 1,000 nodes"),
   )
 
   with_tool(() => {
     result = run_command("{command} {options} --requests 0 {calm}")
     expect result.exit_code == 2 and result.stdout == "" and result.stderr.contains(complaint)
+  })
+}
+
+test "options may reach their limits, and a deadline has none" with scenarios {
+  options = each("--lease 1h", "--max-gap 1h", "--deadline 36000y")
+  with_tool(() => {
+    expect run_command("sweep 1 1 {options} --requests 0 {calm}").exit_code == 0
   })
 }

@@ -1,7 +1,10 @@
 // Reads a scenario that was written by hand. README.md describes the format.
 import time
 import ./protocol/records { NodeId, Stamp, blank }
-import ./simulation/scenario { Action, NodeCount, Scenario, Step }
+import ./simulation/scenario { Action, NodeCount, Scenario, Step, max_nodes }
+
+const latest_end = 168h
+const decimal_digits = ascii_set("0123456789")
 
 pub table Problem | message: LogLine {
   no_node_count   | "expected `nodes N` first, where N is at least 1"
@@ -16,6 +19,8 @@ pub table Problem | message: LogLine {
   limited_write   | "a plain write takes no `within`"
   bad_join        | "a node that joins must have the next unused number"
   not_joined      | "this names a node that hasn't joined by then"
+  too_many_nodes  | "a run may have at most 1,000 nodes, counting newcomers"
+  too_late        | "a step must begin and end within 168h"
 }
 
 pub data BadLine { number: Int, problem: Problem }
@@ -39,7 +44,7 @@ pub fn parse(text: Str) -> Scenario {
     if words.is_empty() { continue }
     {
       match node_count {
-        none => node_count = parse_node_count(words) else fail Problem.no_node_count
+        none => node_count = parse_node_count(words)
         some(count) => {
           // Which newcomers a step may name depends on the other lines, so that's checked later.
           step = parse_step(words, if has_join { none } else { count })
@@ -62,6 +67,10 @@ fn check_newcomers(lines: [Line], original_count: NodeCount) {
   for line in lines.sorted_by(line => line.step.at) {
     Step { node, action, .. } = line.step
     if action == :join {
+      if node_count == max_nodes {
+        fail BadLine { number: line.number, problem: :too_many_nodes }
+      }
+
       if node != node_count { fail BadLine { number: line.number, problem: :bad_join } }
       node_count += 1
     } else if node >= node_count or (action is :suffer(:cut(peer, _)) and peer >= node_count) {
@@ -77,9 +86,11 @@ fn words_before_comment(line: Str) -> List<Str> {
   words
 }
 
-fn parse_node_count(words: [Str]) -> NodeCount? {
-  ["nodes", digits] = words else return none
-  NodeCount.of(try digits.parse_digits(10))
+fn parse_node_count(words: [Str]) -> NodeCount {
+  ["nodes", digits] = words else fail Problem.no_node_count
+  count = digits.parse_size_clamped() else fail Problem.no_node_count
+  if count > max_nodes { fail Problem.too_many_nodes }
+  NodeCount.of(count) else fail Problem.no_node_count
 }
 
 fn parse_step(words: [Str], node_count: NodeCount?) -> Step {
@@ -90,7 +101,9 @@ fn parse_step(words: [Str], node_count: NodeCount?) -> Step {
   end = if time_limit is none { words.size } else { words.size - 2 }
   action = parse_action(words[2..end], node_count)
   if action is :suffer(:cut(peer, _)) and peer == node { fail Problem.bad_peer }
-  Step { at, node, action, time_limit }
+  step = Step { at, node, action, time_limit }
+  if step.ends_at() > latest_end { fail Problem.too_late }
+  step
 }
 
 // This goes by position, since a sample or a location may be called `within` too.
@@ -133,6 +146,10 @@ fn name(word: Str) -> Text {
 
 fn parse_time(word: Str) -> Duration {
   if time.parse_duration(word) is some(length) and length >= 0s { return length }
+
+  // Too many digits for a Duration make a time that's over the limit, and not one that's malformed.
+  unit = word[word.skip(0, decimal_digits)..]
+  if unit != word and time.parse_duration("1{unit}") is not none { fail Problem.too_late }
   fail Problem.bad_time
 }
 

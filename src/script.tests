@@ -36,15 +36,52 @@ test "a version reads back as it's printed" (counter: Size, author: NodeId) {
 }
 
 test "a script starts with its number of nodes" {
-  expect parse(
-    each("", "nodes 0", "nodes", "nodes 99999999999999999999", "0s n0 crash")
-  ) fails BadLine { number: 1, problem: :no_node_count }
+  expect parse(each("", "nodes 0", "nodes", "nodes many", "0s n0 crash")) fails BadLine {
+    number: 1,
+    problem: :no_node_count,
+  }
+}
+
+test "a script may have 1,000 nodes, counting newcomers, and no more" {
+  expect parse(each("nodes 1000", "nodes 998\n9ms n999 join\n5ms n998 join")).node_count >= 998
+
+  (script, number) = each(
+    ("# A title\nnodes 1001", 2),
+    ("nodes 100000000000", 1),
+    ("nodes 99999999999999999999", 1),
+    ("nodes 999\n9ms n1000 join\n5ms n999 join", 2),
+    ("nodes 1000\n5ms n0 crash\n500ms n1000 join", 3),
+  )
+
+  expect parse(script) fails bad and bad == BadLine { number, problem: :too_many_nodes }
+}
+
+test "a step may begin or end at 168h, and its time limit doesn't count" {
+  line = each("168h n0 crash", "167h n0 stall 1h", "168h n0 read oat within 36000y")
+  expect parse("nodes 3\n{line}").steps[0].ends_at() == 168h
+}
+
+test "no step may begin or end after 168h" {
+  fault = each("stall", "freeze", "isolate", "cut n1")
+  line = each(
+    "168h1us n0 read oat",
+    "169h n3 join",
+    "99999999999999999999h n0 crash",
+    "168h n0 {fault} 1us",
+    "0s n0 {fault} 2000000h",
+    "36000y n0 {fault} 36000y",
+    "0s n0 {fault} 999999999y",
+  )
+
+  expect parse("nodes 3\n{line}") fails BadLine { number: 2, problem: :too_late }
 }
 
 test "a mistake is reported with its line" {
   (line, problem) = each(
     ("0s n0", Problem.bad_step),
     ("soon n0 crash", Problem.bad_time),
+    ("ms n0 crash", Problem.bad_time),
+    ("15 n0 crash", Problem.bad_time),
     ("0s n0 stall -1ms", Problem.bad_time),
     ("0s n3 crash", Problem.bad_node),
     ("0s n0 cut n3 1s", Problem.bad_node),

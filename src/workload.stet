@@ -5,9 +5,10 @@ import random
 import ./protocol/node { tick_interval }
 import ./protocol/records { NodeId }
 import ./simulation/network { Conditions, Delay, Percent }
-import ./simulation/scenario { Action, Fault, NodeCount, Scenario, Step, default_lease }
+import ./simulation/scenario { Action, Fault, NodeCount, Scenario, Step, default_lease, max_nodes }
 
 type SampleCount = Int where it >= 1
+type TimeLimit = Duration where it >= 1ms, "must be at least 1ms"
 
 pub data Workload {
   nodes: NodeCount = 5,  // how many replicas there are at first
@@ -16,7 +17,7 @@ pub data Workload {
   samples: SampleCount = 4,  // how many records they use
   writes: Percent = 10,  // the percentage that are writes, half of them conditional
   max_gap: Delay = 4ms,  // the longest time between two requests
-  deadline: Delay? = none,  // how long a client waits for a read or an update
+  deadline: TimeLimit? = none,  // how long a client waits for a read or an update
   stalls: Size = 3,  // how many writers stall
   crashes: Size = 1,  // how many writers crash
   partitions: Size = 1,  // how many writers are cut off from the network
@@ -29,7 +30,8 @@ pub data Workload {
   loss: Percent = 2,  // the percentage of packets that are lost
   duplicates: Percent = 2,  // the percentage of packets that arrive twice
 }
-  where crashes < nodes + joins, "--crashes must leave at least one node",
+  where nodes + joins <= max_nodes, "a run may have at most 1,000 nodes, counting newcomers",
+    crashes < nodes + joins, "--crashes must leave at least one node",
     stalls + crashes + partitions + cuts + freezes <= requests,
     "there are more faults than requests"
 

@@ -45,3 +45,8 @@ grep -q 'out of time' out
 "$PROGRAM" run stalled-donor.txt --show messages > out
 test "$(grep -c 'sends COPY' out)" = 1
 test "$(grep -c 'gets FETCH' out)" = 30001
+
+# The limits themselves are allowed.
+calm='--stalls 0 --crashes 0 --partitions 0'
+"$PROGRAM" random --nodes 999 --joins 1 --requests 20 --writes 0 $calm > out
+"$PROGRAM" random --nodes 2 --requests 2 --lease 1h --max-delay 1h --max-gap 1h $calm > out

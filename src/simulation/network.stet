@@ -5,7 +5,9 @@ import /src/protocol/records { NodeId }
 pub const min_delay = 1ms
 
 pub type Percent = Int where 0 <= it <= 100
-pub type Delay = Duration where it >= min_delay, "must be at least 1ms"
+
+pub type Delay = Duration
+  where it >= min_delay, "must be at least 1ms", it <= 1h, "must be at most 1h"
 
 // The defaults make a perfect network.
 pub data Conditions { max_delay: Delay = min_delay, loss: Percent = 0, duplicates: Percent = 0 }

@@ -4,7 +4,9 @@ import ./network { Conditions }
 
 pub const default_lease = 100ms
 
-pub type NodeCount = Int where 1 <= it <= 1 << 48  // as many as a list can hold
+pub const max_nodes = 1000  // counting newcomers
+
+pub type NodeCount = Int where 1 <= it <= max_nodes
 
 pub type Fault =
   | crash
