@@ -139,6 +139,9 @@ only the lease of the node that asks. It's also proved that each answer suits it
 message about one record never reaches another record's replica, and that a node never goes back to
 an older membership.
 
+The script reader is proved to accept nothing beyond the [limits](#limits), and the options' types
+keep them within theirs. That all else is accepted, and the wording of refusals, is only tested.
+
 The proofs don't rule out a node that panics, one that answers late or never, or a newcomer that
 never catches up. They stop at `Node.handle` and `Membership.renew`, and assume the following:
 
@@ -164,7 +167,7 @@ never catches up. They stop at `Node.handle` and `Membership.renew`, and assume 
 - That each record behaves as a single copy would. Histories of 300 requests are searched for an
   order that explains them, in which each lost update needs a rival that overlaps it.
 - That a run says so when it gives up.
-- The checker, the workload, the script reader and the report.
+- The checker and the report, and the workload and the script reader apart from their limits.
 
 Each run also checks its own history against rules 1 to 7, and rule 8 if a node joins. Rule 7's
 check covers rule 9. test/run.sh does so for 5,000 seeds, 2,000 of them with joins and 1,000 with

@@ -267,6 +267,13 @@ pub fn Node.handle(edit self, take input: Input, now: Duration) -> List<Output> 
     }
   }
 
+  prove @announces_writes(outputs)
+  prove every id: Int {
+    asked = Int(old input is :request(request) and request.id == id)
+    @waits(outputs, id) <= (old self).waits([], id) + asked
+      and @answers(outputs, id) <= (old self).answers([], id) + asked
+  }
+
   if not @may_serve(now) { @refuse_waiting(edit outputs) }
   if is_tick and has_passed(@next_deadline, now) { @refuse_overdue(now, edit outputs) }
   outputs
