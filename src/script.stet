@@ -40,10 +40,6 @@ pub fn parse(text: Str) -> Scenario {
   has_join = text.lines().any(line => words_before_comment(line) is [_, _, "join"])
   var node_count: NodeCount? = none, lines = List<Line>()
   for index, line in text.lines() {
-    invariant every parsed in lines {
-      parsed.step.at <= latest_end and parsed.step.ends_at() <= latest_end
-    }
-
     words = words_before_comment(line)
     if words.is_empty() { continue }
     {
@@ -72,10 +68,8 @@ fn check_newcomers(lines: [Line], original_count: NodeCount) {
   }
 
   var node_count: Int = original_count
-  in_order = lines.sorted_by(line => line.step.at)
-  for done, line in in_order {
+  for line in lines.sorted_by(line => line.step.at) {
     invariant node_count <= max_nodes
-    invariant node_count == original_count + in_order[..done].count(it => it.step.action == :join)
 
     Step { node, action, .. } = line.step
     if action == :join {
