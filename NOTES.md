@@ -1,11 +1,11 @@
 # Notes
 
 ## Open questions
-- **What should a client hear if its time runs out after its update has begun?** The ticket says
-  `lost`, but the update has been sent by then, and any survivor may still finish it. A read would
-  then return an update whose client was told that it lost, against rule 5. So such an update doesn't
-  run out of time: it gets its true answer late, or none if its node crashes or is removed first.
-  Answering on time would take a new answer, such as "outcome unknown".
+- **Has a member had its extra time if that added little or nothing to its lease?** The ticket gives
+  it to every other member, once, so the program says yes. When all come back together, each late
+  renewal then uses up the extra time of those that have just renewed, until they renew again 10ms
+  later. A second outage in those 10ms can cost members, as in `nodes 2 / 5ms n0 isolate 100ms /
+  5ms n1 isolate 100ms / 115ms n0 isolate 200ms / 115ms n1 isolate 190ms`, which removes n0.
 
 ## Rules that must always hold
 1. A replica never answers from an invalidated copy.
@@ -37,6 +37,9 @@
   already begun is never refused: it may take effect even if its client never gets an answer.
 - A read or an update may have a time limit, which counts on the node's own clock from when it gets
   the request. A stalled node gets it on waking.
+- An update that has begun doesn't run out of time. It gets its true answer, or none if its node
+  crashes or is removed first. There's no "outcome unknown".
+- A cut link blocks a write while it lasts, since both ends keep their leases.
 - At every multiple of 10ms, a running node gives up on each waiting request whose time is up, in the
   order asked. A read is then refused and an update is lost, and neither has had any effect. Until
   then it's handled like any other, even past its time. Other refusals come first, and the remaining

@@ -102,6 +102,7 @@ A member is still removed for good, even if it's running and holds the records, 
 - It's heard from a lease or more after the first one back.
 - A second outage strikes before it has renewed again, and outlasts the extra time that it was given.
   That can happen to a node that has just come back, if another's late renewal followed its own.
+  With a `--lease` of 10ms or less, the wait between two renewals is already such an outage.
 
 So a cluster can still shrink to one member, and a crash of that one then loses every record.
 
