@@ -83,9 +83,9 @@ These are refused with exit code 2:
 - A script's step that begins or ends after 168h.
 - `--lease`, `--max-delay` or `--max-gap` above 1h.
 
-`within` and `--deadline` have no upper limit. **A run inside the limits can still take minutes and
-gigabytes,** since it simulates every 10ms on every node and keeps its whole history. NOTES.md has
-some figures.
+`within` and `--deadline` have no upper limit, and nor does `--requests`. **A run inside the limits
+can still take minutes and gigabytes,** since it simulates every 10ms on every node and keeps its
+whole history. NOTES.md has some figures.
 
 ## Which outages cost members
 
