@@ -65,7 +65,7 @@ word that begins with `#` starts a comment, so `shelf#2` is a name. Packets take
 | `crash` | The node stops for good. |
 | `stall TIME` | It pauses, and then handles all that arrived meanwhile. |
 | `isolate TIME` | It can reach neither the other nodes nor the membership service. |
-| `cut NODE TIME` | Its link to one other node is down. |
+| `cut NODE TIME` | Its link to one other node is down. That blocks a write while it lasts, since both ends keep their leases. |
 | `freeze TIME` | A stall that stops its clock too. Leases can't tolerate that, so examples/stopped-clock.txt shows the checks catching a stale read. |
 
 A `read` or an `update` may end with `within TIME`, as in `15ms n0 read oat within 30ms`. If it's
@@ -73,7 +73,7 @@ still waiting when its node next looks after that long, a read is *refused* and 
 "as its time ran out", and Totals has a line such as `out of time: 2`. Neither has had any effect, so
 the client can start afresh. **An update that has already begun doesn't run out of time,** since it
 may still take effect. Its client waits for the true answer, and gets none if the node crashes or is
-removed first, as NOTES.md explains.
+removed first.
 
 ## Limits
 
@@ -85,7 +85,15 @@ These are refused with exit code 2:
 
 `within` and `--deadline` have no upper limit, and nor does `--requests`. **A run inside the limits
 can still take minutes and gigabytes,** since it simulates every 10ms on every node and keeps its
-whole history. NOTES.md has some figures.
+whole history. That takes about 750 bytes for each request with the default options, and includes
+every repeated invalidation, every copy of the records, and the replays that each new epoch starts.
+
+| Run | Rough cost |
+|-|-|
+| 5,000 writes that wait out a lease of 10s | 800 MB |
+| Ten writes that wait out a minute's split of 100 nodes, though a packet costs the same however many links are cut | 4s and 1 GB |
+| `--nodes 1 --joins 300` | A minute and 8 GB |
+| 100,000 waiting reads that run out a few at a time over five minutes, since a node goes through them all whenever one may have run out | 12s |
 
 ## Which outages cost members
 
