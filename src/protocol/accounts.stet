@@ -47,7 +47,7 @@ pub spec fn Given.entering(self, view: View) -> Given {
   Given { ..self, views: @views.with_entry(view.epoch, view) }
 }
 
-pub spec fn Given.is_overdue(self, id: RequestId) -> Bool {
+pub spec fn Given.is_out_of_time(self, id: RequestId) -> Bool {
   any deadline in @deadlines { deadline.id == id and deadline.at <= @now }
 }
 
@@ -128,7 +128,7 @@ pub spec fn is_accounted_for(output: Output, replicas: Map<Sample, Diarist>, giv
     }
     :answer(id, answer) => any request in given.requests {
       request.id == id
-        and (answer is not :refused(:out_of_time) or given.is_overdue(id))
+        and (answer is not :refused(:out_of_time) or given.is_out_of_time(id))
         and (answer is :refused(_)
           or (diary_of(replicas, request.sample).gave(request, answer)
             and is_at_least(answer, stamp_of(given.start, request.sample))))
@@ -191,6 +191,14 @@ spec fn Node.repeats_nothing(self, outputs: [Output], before: Node, earlier: [Ou
     @waits(outputs, id) <= before.waits(earlier, id)
       and @answers(outputs, id) <= before.answers(earlier, id)
   }
+}
+
+// What every step in handling an input keeps true, as it goes from `before` and `earlier` to this
+// node and these outputs. The steps differ only in whom they may serve or refuse.
+spec fn Node.keeps_accounts(self, outputs: [Output], before: Node, earlier: [Output]) -> Bool {
+  (not before.accounts_for(earlier) or @accounts_for(outputs))
+    and (not before.announces_writes(earlier) or @announces_writes(outputs))
+    and @repeats_nothing(outputs, before, earlier)
 }
 
 proof fn still_accounts_for(

@@ -135,7 +135,7 @@ pub fn Node.handle(edit self, take input: Input, now: Duration) -> List<Output> 
   claim if now >= @lease_until or @is_removed or old @stage != :caught_up {
     serves_nobody(result)
   } else {
-    refuses_nobody(result)
+    refuses_only_for_time(result)
   }
 
   // A node counts itself removed only when the service says so.
@@ -170,7 +170,7 @@ pub fn Node.handle(edit self, take input: Input, now: Duration) -> List<Output> 
 
   // No request runs out of time unless it has a limit, and that long has passed since it came.
   claim every output in result {
-    if output is :answer(id, :refused(:out_of_time)) { @given.is_overdue(id) }
+    if output is :answer(id, :refused(:out_of_time)) { @given.is_out_of_time(id) }
   }
 
   // Only being asked earns a request a place in a queue, or an answer.
@@ -243,7 +243,7 @@ pub fn Node.handle(edit self, take input: Input, now: Duration) -> List<Output> 
 
         for sample in @timeouts.keys() {
           invariant @accounts_for(outputs) and @announces_writes(outputs)
-          invariant refuses_nobody(outputs) and (@may_serve(now) or serves_nobody(outputs))
+          invariant refuses_only_for_time(outputs) and (@may_serve(now) or serves_nobody(outputs))
 
           @replay(sample, now, edit outputs)
         }
@@ -257,10 +257,10 @@ pub fn Node.handle(edit self, take input: Input, now: Duration) -> List<Output> 
         outputs.push(:transfer(donors, :fetch(@id)))
       }
 
-      overdue = @timeouts.filter((_, timeout) => timeout.due <= now)
-      for sample, _ in overdue {
+      due = @timeouts.filter((_, timeout) => timeout.due <= now)
+      for sample, _ in due {
         invariant @accounts_for(outputs) and @announces_writes(outputs)
-        invariant refuses_nobody(outputs) and (@may_serve(now) or serves_nobody(outputs))
+        invariant refuses_only_for_time(outputs) and (@may_serve(now) or serves_nobody(outputs))
 
         @replay(sample, now, edit outputs)
       }
@@ -275,7 +275,7 @@ pub fn Node.handle(edit self, take input: Input, now: Duration) -> List<Output> 
   }
 
   if not @may_serve(now) { @refuse_waiting(edit outputs) }
-  if is_tick and has_passed(@next_deadline, now) { @refuse_overdue(now, edit outputs) }
+  if is_tick and has_passed(@next_deadline, now) { @refuse_out_of_time(now, edit outputs) }
   outputs
 }
 
@@ -285,7 +285,7 @@ pub spec fn serves_nobody(outputs: [Output]) -> Bool {
   }
 }
 
-spec fn refuses_nobody(outputs: [Output]) -> Bool {
+spec fn refuses_only_for_time(outputs: [Output]) -> Bool {
   every output in outputs {
     output is not :answer(_, :refused(:no_lease | :not_caught_up))
   }
@@ -376,11 +376,9 @@ fn broadcast(replica: Replica, sample: Str, take message: Message) -> Output {
 }
 
 fn Node.replay(edit self, sample: Str, now: Duration, edit outputs: List<Output>) {
-  claim if (old self).accounts_for(old outputs) { @accounts_for(outputs) }
-  claim if (old self).announces_writes(old outputs) { @announces_writes(outputs) }
-  claim @repeats_nothing(outputs, old self, old outputs)
+  claim @keeps_accounts(outputs, old self, old outputs)
   claim if not @may_serve(now) and serves_nobody(old outputs) { serves_nobody(outputs) }
-  claim if refuses_nobody(old outputs) { refuses_nobody(outputs) }
+  claim if refuses_only_for_time(old outputs) { refuses_only_for_time(outputs) }
 
   if not @has_caught_up() { return }
   edit diarist = @diarist(sample)
@@ -394,11 +392,9 @@ fn Node.replay(edit self, sample: Str, now: Duration, edit outputs: List<Output>
 // Does all that can be done for a record until another input comes.
 fn Node.advance(edit self, sample: Str, now: Duration, edit outputs: List<Output>) {
   proved require @stage != :applying
-  claim if (old self).accounts_for(old outputs) { @accounts_for(outputs) }
-  claim if (old self).announces_writes(old outputs) { @announces_writes(outputs) }
-  claim @repeats_nothing(outputs, old self, old outputs)
+  claim @keeps_accounts(outputs, old self, old outputs)
   claim if not @may_serve(now) and serves_nobody(old outputs) { serves_nobody(outputs) }
-  claim if refuses_nobody(old outputs) { refuses_nobody(outputs) }
+  claim if refuses_only_for_time(old outputs) { refuses_only_for_time(outputs) }
 
   loop {
     @finish_write(sample, edit outputs)
@@ -410,11 +406,9 @@ fn Node.advance(edit self, sample: Str, now: Duration, edit outputs: List<Output
 
 fn Node.finish_write(edit self, sample: Str, edit outputs: List<Output>) {
   proved require @stage != :applying
-  claim if (old self).accounts_for(old outputs) { @accounts_for(outputs) }
-  claim if (old self).announces_writes(old outputs) { @announces_writes(outputs) }
-  claim @repeats_nothing(outputs, old self, old outputs)
+  claim @keeps_accounts(outputs, old self, old outputs)
   claim if serves_nobody(old outputs) { serves_nobody(outputs) }
-  claim if refuses_nobody(old outputs) { refuses_nobody(outputs) }
+  claim if refuses_only_for_time(old outputs) { refuses_only_for_time(outputs) }
 
   edit diarist = @diarist(sample)
 
@@ -425,19 +419,19 @@ fn Node.finish_write(edit self, sample: Str, edit outputs: List<Output>) {
 
   if diarist.take_answer() is some(answer) {
     id = @writing.swap_remove(sample) else panic("a replica's own write comes from a request")
+    prove is_accounted_for(:answer(id, answer), @replicas, @given)
     outputs.push(:answer(id, answer))
   }
 
   proof still_accounts_for(old outputs, old @replicas, @replicas, @given)
+  prove if (old self).accounts_for(old outputs) { @accounts_for(outputs) }
 }
 
 // Serves the record's oldest request. Returns false if there's none, or if it has to keep waiting.
 fn Node.serve_next(edit self, sample: Str, edit outputs: List<Output>) -> Bool {
   proved require @stage != :applying
-  claim if (old self).accounts_for(old outputs) { @accounts_for(outputs) }
-  claim if (old self).announces_writes(old outputs) { @announces_writes(outputs) }
-  claim @repeats_nothing(outputs, old self, old outputs)
-  claim if refuses_nobody(old outputs) { refuses_nobody(outputs) }
+  claim @keeps_accounts(outputs, old self, old outputs)
+  claim if refuses_only_for_time(old outputs) { refuses_only_for_time(outputs) }
 
   request = @waiting.get(sample)?.first()?.request else return false
   prove request.sample == sample and @given.requests.has(request)
@@ -445,6 +439,7 @@ fn Node.serve_next(edit self, sample: Str, edit outputs: List<Output>) -> Bool {
   edit diarist = @diarist(sample)
   prove floor <= diarist.replica.held.stamp
   service = diarist.serve(request)
+  prove @given.covers(sample, diarist.diary)
   prove follows(@replicas, old @replicas)
   proof still_accounts_for(old outputs, old @replicas, @replicas, @given)
   match service {
@@ -477,6 +472,11 @@ fn Node.serve_next(edit self, sample: Str, edit outputs: List<Output>) -> Bool {
 
   _ = @waiting[sample].pop_front()
   if @waiting[sample].is_empty() { _ = @waiting.swap_remove(sample) }
+  prove every id: Int {
+    @times_queued(id) + Int(id == request.id) == (old self).times_queued(id)
+  }
+
+  prove @repeats_nothing(outputs, old self, old outputs)
   true
 }
 
@@ -493,9 +493,7 @@ fn Node.update_timeout(edit self, sample: Str, now: Duration) {
 
 // A write that has begun isn't refused, since it may still take effect.
 fn Node.refuse_waiting(edit self, edit outputs: List<Output>) {
-  claim if (old self).accounts_for(old outputs) { @accounts_for(outputs) }
-  claim if (old self).announces_writes(old outputs) { @announces_writes(outputs) }
-  claim @repeats_nothing(outputs, old self, old outputs)
+  claim @keeps_accounts(outputs, old self, old outputs)
   claim if serves_nobody(old outputs) { serves_nobody(outputs) }
 
   for _, queue in @waiting {
@@ -514,55 +512,53 @@ fn Node.refuse_waiting(edit self, edit outputs: List<Output>) {
 
 // Gives up on the waiting requests whose time is up. An update that has begun is no longer waiting,
 // and has to be left alone: any survivor may still finish it, so nobody can say yet that it lost.
-fn Node.refuse_overdue(edit self, now: Duration, edit outputs: List<Output>) {
+fn Node.refuse_out_of_time(edit self, now: Duration, edit outputs: List<Output>) {
   proved require now == @given.now
-  claim if (old self).accounts_for(old outputs) { @accounts_for(outputs) }
-  claim if (old self).announces_writes(old outputs) { @announces_writes(outputs) }
-  claim @repeats_nothing(outputs, old self, old outputs)
+  claim @keeps_accounts(outputs, old self, old outputs)
   claim if serves_nobody(old outputs) { serves_nobody(outputs) }
-  claim if refuses_nobody(old outputs) { refuses_nobody(outputs) }
+  claim if refuses_only_for_time(old outputs) { refuses_only_for_time(outputs) }
 
-  var overdue = List<RequestId>()
+  var out_of_time = List<RequestId>()
   @next_deadline = none
   for _, edit queue in @waiting {
-    invariant every id in overdue {
-      @given.is_overdue(id) and any request in @given.requests { request.id == id }
+    invariant every id in out_of_time {
+      @given.is_out_of_time(id) and any request in @given.requests { request.id == id }
     }
 
     invariant every id: Int {
-      @times_queued(id) + overdue.count(late => late == id) == (old self).times_queued(id)
+      @times_queued(id) + out_of_time.count(late => late == id) == (old self).times_queued(id)
     }
 
-    overdue.append(take_overdue(edit queue, now))
+    out_of_time.append(take_out_of_time(edit queue, now))
     for waiter in queue { @next_deadline = sooner(@next_deadline, waiter.deadline) }
   }
 
   @waiting.retain((_, queue) => not queue.is_empty())
-  overdue.sort()
+  out_of_time.sort()
   prove every id: Int {
-    @times_queued(id) + overdue.count(late => late == id) == (old self).times_queued(id)
+    @times_queued(id) + out_of_time.count(late => late == id) == (old self).times_queued(id)
   }
 
-  refusals = overdue.map(id => Output.answer(id, :refused(:out_of_time)))
+  refusals = out_of_time.map(id => Output.answer(id, :refused(:out_of_time)))
   prove every id: Int {
-    refusals.count(output => ends_wait(output, id)) == overdue.count(late => late == id)
+    refusals.count(output => ends_wait(output, id)) == out_of_time.count(late => late == id)
   }
 
   prove every id: Int {
-    refusals.count(output => is_answer_to(output, id)) == overdue.count(late => late == id)
+    refusals.count(output => is_answer_to(output, id)) == out_of_time.count(late => late == id)
   }
 
   outputs.append(refusals)
 }
 
-fn take_overdue(edit queue: Deque<Waiter>, now: Duration) -> List<RequestId> {
+fn take_out_of_time(edit queue: Deque<Waiter>, now: Duration) -> List<RequestId> {
   claim every id: Int {
     times_in(queue, id) + result.count(late => late == id) == times_in(old queue, id)
   }
 
-  overdue = queue.filter(waiter => has_passed(waiter.deadline, now))
+  out_of_time = queue.filter(waiter => has_passed(waiter.deadline, now))
   queue.retain(waiter => not has_passed(waiter.deadline, now))
-  overdue.map(waiter => waiter.request.id)
+  out_of_time.map(waiter => waiter.request.id)
 }
 
 fn has_passed(deadline: Duration?, now: Duration) -> Bool { deadline is some(due) and due <= now }
