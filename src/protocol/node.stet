@@ -7,7 +7,7 @@ import ./membership { Renewal, View }
 import ./records { Answer, NodeId, RecordCopy, Refusal, Request, RequestId, Sample, Stamp, blank }
 import ./replica { Message, Replica }
 
-// How often a node expects a tick. It asks to renew its lease at each one.
+// How often a node expects a tick, which README.md calls a look.
 pub const tick_interval = 10ms
 
 // A coordinator repeats its invalidation well before a follower replays it, so that one lost packet
@@ -102,7 +102,7 @@ pub type Node {
   }
   claim follows(@replicas, @given.start)
   claim every method except [diarist] { @id == old @id }
-  claim every method except [handle, diarist] {
+  claim every method except [handle, enter_view, diarist] {
     identical(@given, old @given)
       and identical(@view, old @view)
       and @lease_until == old @lease_until
@@ -195,25 +195,13 @@ pub fn Node.handle(edit self, take input: Input, now: Duration) -> List<Output> 
     return outputs
   }
 
-  is_tick = input is :tick
   match input {
     :request(request) => {
-      deadline = request.time_limit.map(limit => now + limit)
-      @next_deadline = sooner(@next_deadline, deadline)
-      @waiting.get_or_insert(request.sample, Deque()).push_back(Waiter { request, deadline })
+      @enqueue(request, now)
       @advance(request.sample, now, edit outputs)
     }
     :message(sample, message) => {
-      if @diarist(sample).receive(message) is some(reply) {
-        if reply.body is :acknowledge(_) {
-          outputs.push(:send([message.sender], sample, reply))
-        } else {
-          outputs.push(broadcast(@replicas[sample].replica, sample, reply))
-        }
-      }
-
-      prove @accounts_for(outputs)
-      prove serves_nobody(outputs)
+      @receive(sample, message, edit outputs)
       @advance(sample, now, edit outputs)
     }
     :transfer(:fetch(newcomer)) => if @is_donor_for(newcomer) {
@@ -226,45 +214,12 @@ pub fn Node.handle(edit self, take input: Input, now: Duration) -> List<Output> 
     :renewal(:granted(view, until)) => {
       @lease_until = max(@lease_until, until)
       if view.epoch > @view.epoch {
-        @view = view
-        if @stage == :applying { @stage = :catching_up }
-        install_everywhere(edit @replicas, view)
-        @given = proof_only(@given.entering(view))
-        prove every sample, diarist in @replicas { @given.covers(sample, diarist.diary) } by {
-          covers_new_view(
-            old @given,
-            @given,
-            sample,
-            (old @replicas)[sample].diary,
-            diarist.diary,
-            view,
-          )
-        }
-
-        for sample in @timeouts.keys() {
-          invariant @accounts_for(outputs) and @announces_writes(outputs)
-          invariant refuses_only_for_time(outputs) and (@may_serve(now) or serves_nobody(outputs))
-
-          @replay(sample, now, edit outputs)
-        }
+        @enter_view(view)
+        @replay_each(@timeouts.keys(), now, edit outputs)
       }
     }
     :renewal(:removed) => @is_removed = true
-    :tick => {
-      outputs.push(:renew(now, @has_caught_up()))
-      if @stage == :catching_up {
-        donors = @next_donors()
-        outputs.push(:transfer(donors, :fetch(@id)))
-      }
-
-      due = @timeouts.filter((_, timeout) => timeout.due <= now)
-      for sample, _ in due {
-        invariant @accounts_for(outputs) and @announces_writes(outputs)
-        invariant refuses_only_for_time(outputs) and (@may_serve(now) or serves_nobody(outputs))
-
-        @replay(sample, now, edit outputs)
-      }
-    }
+    :tick => @tick(now, edit outputs)
   }
 
   prove @announces_writes(outputs)
@@ -275,7 +230,6 @@ pub fn Node.handle(edit self, take input: Input, now: Duration) -> List<Output> 
   }
 
   if not @may_serve(now) { @refuse_waiting(edit outputs) }
-  if is_tick and has_passed(@next_deadline, now) { @refuse_out_of_time(now, edit outputs) }
   outputs
 }
 
@@ -291,6 +245,13 @@ spec fn refuses_only_for_time(outputs: [Output]) -> Bool {
   }
 }
 
+// True if what was added to `earlier` serves clients only while the node may, and leaves it to
+// `refuse_waiting` to turn them away.
+spec fn Node.obeys_lease(self, outputs: [Output], earlier: [Output], now: Duration) -> Bool {
+  (@may_serve(now) or not serves_nobody(earlier) or serves_nobody(outputs))
+    and (not refuses_only_for_time(earlier) or refuses_only_for_time(outputs))
+}
+
 fn Node.may_serve(self, now: Duration) -> Bool {
   now < @lease_until and not @is_removed and @has_caught_up()
 }
@@ -301,6 +262,76 @@ fn Node.refusal(self) -> Refusal {
 
 fn Node.diarist(edit self, sample: Str) -> edit Diarist {
   @replicas.get_or_insert_by(sample, () => Diarist(@id, @view))
+}
+
+fn Node.enqueue(edit self, request: Request, now: Duration) {
+  proved require @given.requests.has(request)
+  proved require if request.time_limit is some(limit) {
+    @given.deadlines.has(Deadline { id: request.id, at: now + limit })
+  }
+
+  claim identical(@replicas, old @replicas) and identical(@writing, old @writing)
+  claim every id: Int {
+    @times_queued(id) == (old self).times_queued(id) + Int(id == request.id)
+  }
+
+  deadline = request.time_limit.map(limit => now + limit)
+  @next_deadline = sooner(@next_deadline, deadline)
+  @waiting.get_or_insert(request.sample, Deque()).push_back(Waiter { request, deadline })
+}
+
+// An acknowledgment goes back to the sender, and a validation goes to all the other members.
+fn Node.receive(edit self, sample: Str, message: Message, edit outputs: List<Output>) {
+  proved require @stage != :applying and @given.messages.has((sample, message))
+  claim @keeps_accounts(outputs, old self, old outputs)
+  claim if serves_nobody(old outputs) { serves_nobody(outputs) }
+  claim if refuses_only_for_time(old outputs) { refuses_only_for_time(outputs) }
+
+  edit diarist = @diarist(sample)
+  if diarist.receive(message) is some(reply) {
+    if reply.body is :acknowledge(_) {
+      outputs.push(:send([message.sender], sample, reply))
+    } else {
+      outputs.push(broadcast(diarist.replica, sample, reply))
+    }
+  }
+
+  proof still_accounts_for(old outputs, old @replicas, @replicas, @given)
+}
+
+fn Node.tick(edit self, now: Duration, edit outputs: List<Output>) {
+  proved require now == @given.now and @has_caught_up() == (@given.standing is not none)
+  claim @keeps_accounts(outputs, old self, old outputs)
+  claim @obeys_lease(outputs, old outputs, now)
+
+  outputs.push(:renew(now, @has_caught_up()))
+  if @stage == :catching_up {
+    donors = @next_donors()
+    outputs.push(:transfer(donors, :fetch(@id)))
+  }
+
+  due = @timeouts.filter((_, timeout) => timeout.due <= now).keys()
+  @replay_each(due, now, edit outputs)
+
+  // A node that may not serve refuses its requests for that reason, even if their time is up too.
+  if @may_serve(now) and has_passed(@next_deadline, now) { @refuse_out_of_time(now, edit outputs) }
+}
+
+// Moves the node and its replicas to a later view. A newcomer's first tells it that it's a member.
+fn Node.enter_view(edit self, view: View) {
+  proved require view.epoch > @view.epoch and identical(@replicas, @given.start)
+  claim identical(@view, view) and identical(@given, (old @given).entering(view))
+  claim if old @stage == :applying { @stage == :catching_up } else { @stage == old @stage }
+  claim @lease_until == old @lease_until and @is_removed == old @is_removed
+  claim @keeps_accounts([], old self, [])
+
+  @view = view
+  if @stage == :applying { @stage = :catching_up }
+  install_everywhere(edit @replicas, view)
+  @given = proof_only(@given.entering(view))
+  prove every sample, diarist in @replicas { @given.covers(sample, diarist.diary) } by {
+    covers_new_view(old @given, @given, sample, (old @replicas)[sample].diary, diarist.diary, view)
+  }
 }
 
 fn install_everywhere(edit replicas: Map<Sample, Diarist>, view: View) {
@@ -352,8 +383,7 @@ fn Node.take_in(edit self, snapshot: Snapshot, now: Duration) {
     stamp_of(@replicas, sample) >= source.version.stamp
   }
 
-  claim if (old self).announces_writes([]) { @announces_writes([]) }
-  claim @repeats_nothing([], old self, [])
+  claim @keeps_accounts([], old self, [])
 
   for sample, source in snapshot.copies {
     @diarist(sample).catch_up(source)
@@ -375,10 +405,21 @@ fn broadcast(replica: Replica, sample: Str, take message: Message) -> Output {
   :send(recipients, sample, message)
 }
 
+fn Node.replay_each(edit self, samples: [Sample], now: Duration, edit outputs: List<Output>) {
+  claim @keeps_accounts(outputs, old self, old outputs)
+  claim @obeys_lease(outputs, old outputs, now)
+
+  for sample in samples {
+    invariant @keeps_accounts(outputs, old self, old outputs)
+    invariant @obeys_lease(outputs, old outputs, now)
+
+    @replay(sample, now, edit outputs)
+  }
+}
+
 fn Node.replay(edit self, sample: Str, now: Duration, edit outputs: List<Output>) {
   claim @keeps_accounts(outputs, old self, old outputs)
-  claim if not @may_serve(now) and serves_nobody(old outputs) { serves_nobody(outputs) }
-  claim if refuses_only_for_time(old outputs) { refuses_only_for_time(outputs) }
+  claim @obeys_lease(outputs, old outputs, now)
 
   if not @has_caught_up() { return }
   edit diarist = @diarist(sample)
@@ -393,8 +434,7 @@ fn Node.replay(edit self, sample: Str, now: Duration, edit outputs: List<Output>
 fn Node.advance(edit self, sample: Str, now: Duration, edit outputs: List<Output>) {
   proved require @stage != :applying
   claim @keeps_accounts(outputs, old self, old outputs)
-  claim if not @may_serve(now) and serves_nobody(old outputs) { serves_nobody(outputs) }
-  claim if refuses_only_for_time(old outputs) { refuses_only_for_time(outputs) }
+  claim @obeys_lease(outputs, old outputs, now)
 
   loop {
     @finish_write(sample, edit outputs)
