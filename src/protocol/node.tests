@@ -1,15 +1,16 @@
-import ./records { Operation, Version, blank, blank_copy }
+import /src/fixtures { by_n0, view_of }
+import ./records { Operation, blank, blank_copy }
 import ./replica { Body }
-
-const by_n0 = Version { stamp: Stamp { counter: 2, author: 0 }, location: "freezer" }
 
 fn node(id: NodeId) -> Node { Node(id, View.first(3), 100ms) }
 
-fn ask(id: RequestId, operation: Operation, sample: Str = "oat") -> Input {
-  :request(Request { id, sample, operation })
+fn ask(id: RequestId, operation: Operation, sample: Str = "oat", limit: Duration? = none) -> Input {
+  :request(Request { id, sample, operation, time_limit: limit })
 }
 
 fn from(sender: NodeId, body: Body, epoch: Size = 0) -> Message { Message { sender, epoch, body } }
+
+const validation = Input.message("oat", from(0, :validate(by_n0.stamp)))
 
 fn invalidated_follower() -> Node {
   var follower = node(1)
@@ -47,15 +48,13 @@ test "a read waits for its own record's validation, and for no other's" {
   var follower = invalidated_follower()
   expect follower.handle(ask(1, :read), 1ms).is_empty()
   expect follower.handle(ask(2, :read, "rye"), 1ms) == [:answer(2, :found(blank))]
-  expect follower.handle(:message("oat", from(0, :validate(by_n0.stamp))), 2ms)
-    == [:answer(1, :found(by_n0))]
+  expect follower.handle(validation, 2ms) == [:answer(1, :found(by_n0))]
 }
 
 test "a waiting read is refused if the lease expires before the validation comes" {
   var follower = invalidated_follower()
   _ = follower.handle(ask(1, :read), 1ms)
-  expect follower.handle(:message("oat", from(0, :validate(by_n0.stamp))), 100ms)
-    == [:answer(1, :refused(:no_lease))]
+  expect follower.handle(validation, 100ms) == [:answer(1, :refused(:no_lease))]
 }
 
 test "a follower replays a write that stays unreadable" {
@@ -97,18 +96,12 @@ test "a removed node refuses its clients and falls silent" {
   expect follower.handle(:tick, 50ms).is_empty()
 }
 
-fn ask_within(limit: Duration, id: RequestId, operation: Operation, sample: Str = "oat") -> Input {
-  :request(Request { id, sample, operation, time_limit: limit })
-}
-
 fn out_of_time(id: RequestId) -> Output { :answer(id, :refused(:out_of_time)) }
-
-const validation = Input.message("oat", from(0, :validate(by_n0.stamp)))
 
 test "a waiting request runs out at the first tick once its time is up, and is then forgotten" {
   var follower = invalidated_follower()
   operation = each(Operation.read, Operation.update("bench", by_n0.stamp))
-  _ = follower.handle(ask_within(each(5001us, 15ms), 1, operation), 5ms)
+  _ = follower.handle(ask(1, operation, limit: each(5001us, 15ms)), 5ms)
   expect follower.handle(:tick, 10ms) == [:renew(10ms, true)]
   expect follower.handle(:tick, 20ms) == [:renew(20ms, true), out_of_time(1)]
   expect follower.handle(:tick, 30ms) == [:renew(30ms, true)]
@@ -117,7 +110,7 @@ test "a waiting request runs out at the first tick once its time is up, and is t
 
 test "a request that's past its time is still served until the next tick" {
   var follower = invalidated_follower()
-  _ = follower.handle(ask_within(1ms, 1, :read), 1ms)
+  _ = follower.handle(ask(1, :read, limit: 1ms), 1ms)
   expect follower.handle(ask(2, :read, "rye"), 8ms) == [:answer(2, :found(blank))]
   expect follower.handle(validation, 9ms) == [:answer(1, :found(by_n0))]
   expect follower.handle(:tick, 10ms) == [:renew(10ms, true)]
@@ -127,11 +120,11 @@ test "requests run out in the order asked, and the others keep their order" {
   var follower = invalidated_follower()
   _ = follower.handle(:message("rye", from(0, :invalidate(by_n0))), 0ms)
   for input in [
-    ask_within(1h, 1, :read),
-    ask_within(9ms, 2, :read, "rye"),
-    ask_within(2ms, 3, :read),
-    ask_within(15ms, 4, :read),
-    ask_within(1ms, 5, :read, "rye"),
+    ask(1, :read, limit: 1h),
+    ask(2, :read, "rye", limit: 9ms),
+    ask(3, :read, limit: 2ms),
+    ask(4, :read, limit: 15ms),
+    ask(5, :read, "rye", limit: 1ms),
     ask(6, :read),
   ] {
     _ = follower.handle(input, 1ms)
@@ -144,7 +137,7 @@ test "requests run out in the order asked, and the others keep their order" {
 
 test "a request whose time ends with the lease is refused for want of a lease" {
   var follower = invalidated_follower()
-  _ = follower.handle(ask_within(95ms, 1, :read), 5ms)
+  _ = follower.handle(ask(1, :read, limit: 95ms), 5ms)
   expect follower.handle(:tick, 100ms).filter(output => output is :answer(_, _))
     == [:answer(1, :refused(:no_lease))]
 }
@@ -152,16 +145,14 @@ test "a request whose time ends with the lease is refused for want of a lease" {
 test "an update that has begun doesn't run out of time, even if it has been overtaken" {
   var author = node(1)
   stamp = Stamp { counter: 1, author: 1 }
-  _ = author.handle(ask_within(1ms, 1, :update("bench", blank.stamp)), 0ms)
-  _ = author.handle(ask_within(1ms, 2, :update("bench", stamp)), 0ms)
+  _ = author.handle(ask(1, :update("bench", blank.stamp), limit: 1ms), 0ms)
+  _ = author.handle(ask(2, :update("bench", stamp), limit: 1ms), 0ms)
   expect author.handle(:tick, 10ms) == [:renew(10ms, true), out_of_time(2)]
 
   _ = author.handle(:message("oat", from(0, :invalidate(by_n0))), 11ms)
   expect author.handle(:tick, 20ms) == [:renew(20ms, true)]
   expect author.handle(validation, 21ms) == [:answer(1, :lost(stamp))]
 }
-
-fn view_of(epoch: Size, members: [NodeId]) -> View { View { epoch, members: Set.of(members) } }
 
 fn grant(view: View) -> Input { :renewal(:granted(view, 200ms)) }
 

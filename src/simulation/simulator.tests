@@ -1,19 +1,8 @@
 import random
-import /src/protocol/records { Answer, Version }
+import /src/fixtures { by_n0, joins, reads, suffers, writes }
+import /src/protocol/records { Answer }
 import ./network { Conditions }
 import ./scenario { Action, Step }
-
-const by_n0 = Version { stamp: Stamp { counter: 2, author: 0 }, location: "freezer" }
-
-fn writes(at: Duration) -> Step { Step { at, node: 0, action: :ask("oat", :write("freezer")) } }
-
-fn reads(at: Duration, node: NodeId) -> Step { Step { at, node, action: :ask("oat", :read) } }
-
-fn suffers(at: Duration, node: NodeId, fault: Fault) -> Step {
-  Step { at, node, action: :suffer(fault) }
-}
-
-fn joins(at: Duration, node: NodeId) -> Step { Step { at, node, action: :join } }
 
 fn run_three(steps: [Step]) -> History { run(Scenario { node_count: 3, steps }) }
 
@@ -24,28 +13,34 @@ fn answers(steps: [Step]) -> List<(Duration, Answer)> {
 }
 
 test "a write takes one round trip, and a read waits for it" {
-  expect answers([writes(0ms), reads(1ms, 1)])
+  expect answers([writes(0ms, 0), reads(1ms, 1)])
     == [(2ms, :written(by_n0.stamp)), (3ms, :found(by_n0))]
 }
 
+test "an update is based on the newest version that a client was told of" {
+  update = Step { at: 5ms, node: 1, action: :update_newest("oat", "bench") }
+  expect answers([update, writes(0ms, 0)]).last()
+    == (7ms, Answer.written(Stamp { counter: 3, author: 1 }))
+}
+
 test "a crashed member holds writes up until its lease expires" {
-  expect answers([suffers(0ms, 2, :crash), writes(1ms)]) == [(104ms, :written(by_n0.stamp))]
+  expect answers([suffers(0ms, 2, :crash), writes(1ms, 0)]) == [(104ms, :written(by_n0.stamp))]
 }
 
 test "a write that reached one survivor is finished for all" {
-  steps = [suffers(0ms, 0, :cut(2, 5ms)), writes(0ms), suffers(0ms, 0, :crash), reads(150ms, 2)]
+  steps = [suffers(0ms, 0, :cut(2, 5ms)), writes(0ms, 0), suffers(0ms, 0, :crash), reads(150ms, 2)]
   expect answers(steps) == [(150ms, :found(by_n0))]
 }
 
 test "a writer that stalls briefly stays a member, and answers when it resumes" {
-  steps = [writes(0ms), suffers(0ms, 0, :stall(10ms)), suffers(5ms, 0, :stall(15ms))]
+  steps = [writes(0ms, 0), suffers(0ms, 0, :stall(10ms)), suffers(5ms, 0, :stall(15ms))]
   expect answers(steps) == [(20ms, :written(by_n0.stamp))]
   expect run_three(steps).survivors.size == 3
 }
 
 test "a node that was removed behind its back refuses to read" {
   fault = each(Fault.stall(300ms), Fault.isolate(400ms))
-  expect answers([suffers(0ms, 2, fault), writes(200ms), reads(300ms, 2)]).last()
+  expect answers([suffers(0ms, 2, fault), writes(200ms, 0), reads(300ms, 2)]).last()
     == (300ms, Answer.refused(:no_lease))
 }
 
@@ -53,7 +48,7 @@ test "a node that was removed behind its back refuses to read" {
 test "outages of every node cost no member, if all are back within a lease of the first" (
   seed: Int,
 ) {
-  var rng = random.new(seed), steps: List<Step> = [writes(0ms)], at = 5ms
+  var rng = random.new(seed), steps: List<Step> = [writes(0ms, 0)], at = 5ms
   (node_count, lease) = (rng.between(2, 6), rng.between(20, 200) * 1ms)
   for _ in 0..rng.between(1, 3) {
     shortest = lease + rng.below(300) * 1ms
@@ -100,29 +95,16 @@ test "a removal records how long the node's lease had left by its own clock" {
     .has(Entry { at: 141ms, node: 2, event: :removed(1, lease_left) })
 }
 
-test "an update is based on the newest version that a client was told of" {
-  update = Step { at: 5ms, node: 1, action: :update_newest("oat", "bench") }
-  expect answers([update, writes(0ms)]).last()
-    == (7ms, Answer.written(Stamp { counter: 3, author: 1 }))
-}
-
-test "a run ends even if every node crashes or every packet is lost" {
-  expect run_three(List.filled_by(3, node => suffers(0ms, node, :crash))).survivors.is_empty()
-
-  silent = Scenario { node_count: 3, steps: [writes(0ms)], conditions: Conditions { loss: 100 } }
-  expect not run(silent).survivors[0].copies["oat"].is_valid
-}
-
 test "a request's time counts on the node's own clock, and only a running node looks at it" {
   (fault, at) = each((Fault.stall(21ms), 40ms), (Fault.freeze(21ms), 50ms))
   read = Step { ..reads(2ms, 0), time_limit: 20ms }
-  steps = [suffers(0ms, 2, :crash), writes(1ms), read, suffers(12ms, 0, fault)]
+  steps = [suffers(0ms, 2, :crash), writes(1ms, 0), read, suffers(12ms, 0, fault)]
   expect answers(steps)[0] == (at, Answer.refused(:out_of_time))
 }
 
 test "the longest time limit doesn't wrap around" {
   read = Step { ..reads(2ms, 0), time_limit: Duration.from_ms(Int.max_value()) }
-  expect answers([suffers(0ms, 2, :crash), writes(1ms), read])[1] == (104ms, Answer.found(by_n0))
+  expect answers([suffers(0ms, 2, :crash), writes(1ms, 0), read])[1] == (104ms, Answer.found(by_n0))
 }
 
 fn catch_up_times(history: History) -> List<(NodeId, Duration)> {
@@ -132,12 +114,12 @@ fn catch_up_times(history: History) -> List<(NodeId, Duration)> {
 }
 
 test "a newcomer refuses at first, and soon has what was written before it joined" {
-  steps = [writes(0ms), joins(205ms, 3), reads(221ms, 3), reads(222ms, 3)]
+  steps = [writes(0ms, 0), joins(205ms, 3), reads(221ms, 3), reads(222ms, 3)]
   expect answers(steps)[1..] == [(221ms, :refused(:not_caught_up)), (222ms, :found(by_n0))]
 }
 
 test "each newcomer catches up within 100ms, however many others are joining" (seed: Int) {
-  var rng = random.new(seed), steps: List<Step> = [writes(0ms)]
+  var rng = random.new(seed), steps: List<Step> = [writes(0ms, 0)]
   for node in 1..=40 {
     steps.push(joins(steps[node - 1].at + rng.below(8) * 1ms, node))
   }
@@ -165,7 +147,7 @@ fn copies_sent(entries: [Entry]) -> List<(Duration, NodeId, NodeId)> {
 }
 
 test "however long donors pause, each sends each newcomer at most one copy on waking" (seed: Int) {
-  var rng = random.new(seed), steps: List<Step> = [writes(0ms)]
+  var rng = random.new(seed), steps: List<Step> = [writes(0ms, 0)]
   (node_count, join_count) = (rng.between(1, 3), rng.between(1, 4))
   for node in node_count..node_count + join_count { steps.push(joins(15ms, node)) }
   for node in 0..node_count {
@@ -225,15 +207,22 @@ test "a donor that's running answers every FETCH, even two at one time" {
 
 test "writes finish while a newcomer is still catching up" {
   // The answer comes before the newcomer's next request for the records.
-  expect answers([joins(5ms, 3), writes(12ms)]) == [(14ms, :written(by_n0.stamp))]
+  expect answers([joins(5ms, 3), writes(12ms, 0)]) == [(14ms, :written(by_n0.stamp))]
 }
 
 test "a newcomer finishes a write that it copied, when it's the only node left" {
-  stuck_write = [suffers(0ms, 2, :crash), writes(0ms)]
+  stuck_write = [suffers(0ms, 2, :crash), writes(0ms, 0)]
   missed_invalidations = [0, 1].map(peer => suffers(5ms, 3, :cut(peer, 15ms)))
   crashes = [0, 1].map(node => suffers(21ms, node, :crash))  // just after they send their copies
   steps = stuck_write[..] + [joins(5ms, 3)] + missed_invalidations + crashes + [reads(300ms, 3)]
   expect answers(steps) == [(300ms, :found(by_n0))]
+}
+
+test "a run ends even if every node crashes or every packet is lost" {
+  expect run_three(List.filled_by(3, node => suffers(0ms, node, :crash))).survivors.is_empty()
+
+  silent = Scenario { node_count: 3, steps: [writes(0ms, 0)], conditions: Conditions { loss: 100 } }
+  expect not run(silent).survivors[0].copies["oat"].is_valid
 }
 
 test "a run waits for a newcomer that's out of reach" {
