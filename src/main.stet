@@ -50,7 +50,7 @@ fn sweep(workload: Workload, first_seed: Int, last_seed: Int) -> u8 {
   if failed == 0 { 0 } else { 1 }
 }
 
-fn main() -> u8 {
+pub fn main() -> u8 {
   options = cli.read<Options>("hermes") catch e { return cli.report(e) }
   match options.command {
     :run(file) => run_script(file.path(), options.show else :requests)

@@ -1,20 +1,11 @@
-import server/scenarios { CommandResult, run_command, write_file }
+import server/scenarios { CommandResult }
+import ./end_to_end/tool { no_faults, passing, play, run_tool }
 
-const examples = embed "../examples/"
 const crashed_writer_report: [u8] = embed "../test/crashed-writer.out"
 
-fn with_tool(scene: fn()) {
-  scenarios.run(main, autostart: false, () => {
-    for (name, contents) in examples { write_file(name, contents) }
-    scene()
-  })
-}
-
 test "the survivors finish a crashed author's write" with scenarios {
-  with_tool(() => {
-    expect run_command("run crashed-writer.txt")
-      == CommandResult { stdout: crashed_writer_report.utf8_lossy() }
-  })
+  expect run_tool("run crashed-writer.txt")
+    == CommandResult { stdout: crashed_writer_report.utf8_lossy() }
 }
 
 test "each other example shows what its comment says" with scenarios {
@@ -30,10 +21,8 @@ test "each other example shows what its comment says" with scenarios {
     ("stopped-clock", 1, "at 101ms, n0 was removed with 100ms of its lease left"),
   )
 
-  with_tool(() => {
-    result = run_command("run {name}.txt")
-    expect result.exit_code == exit_code and result.stdout.contains(line)
-  })
+  result = run_tool("run {name}.txt")
+  expect result.exit_code == exit_code and result.stdout.contains(line)
 }
 
 test "a run shows what its last faults lead to" with scenarios {
@@ -44,68 +33,50 @@ test "a run shows what its last faults lead to" with scenarios {
     ("0ms n1 freeze 300ms\n300ms n1 write oat bench\n300ms n1 read oat", 1, "reads: 1 refused"),
   )
 
-  with_tool(() => {
-    write_file("x", "nodes 2\n{script}")
-    result = run_command("run x")
-    expect result.exit_code == exit_code and result.stdout.contains(line)
-  })
+  result = play("nodes 2\n{script}")
+  expect result.exit_code == exit_code and result.stdout.contains(line)
 }
 
 test "a script that's missing or wrong exits with 2" with scenarios {
-  with_tool(() => {
-    expect run_command("run x")
-      == CommandResult { exit_code: 2, stderr: "hermes: \"x\": no such file or folder\n" }
+  expect run_tool("run x")
+    == CommandResult { exit_code: 2, stderr: "hermes: \"x\": no such file or folder\n" }
 
-    write_file("x", "nodes 2\n0s n1 cut n1 1s")
-    stderr = "hermes: line 2: a node can't be cut off from itself\n"
-    expect run_command("run x") == CommandResult { exit_code: 2, stderr }
-  })
+  stderr = "hermes: line 2: a node can't be cut off from itself\n"
+  expect play("nodes 2\n0s n1 cut n1 1s") == CommandResult { exit_code: 2, stderr }
 }
 
-const calm = "--stalls 0 --crashes 0 --partitions 0"
-
 test "a random run lists its faults, its replays and its checks" with scenarios {
-  with_tool(() => {
-    result = run_command("random 1 --requests 100")
-    expect result.exit_code == 0
-    for part in [" crashes\n", " is removed", ": replayed by n", "ok      the survivors finished"] {
-      expect result.stdout.contains(part)
-    }
-  })
+  result = run_tool("random 1 --requests 100")
+  expect result.exit_code == 0
+  for part in [" crashes\n", " is removed", ": replayed by n", "ok      the survivors finished"] {
+    expect result.stdout.contains(part)
+  }
 }
 
 test "a random run may crash more nodes than it starts with, if enough join" with scenarios {
-  with_tool(() => {
-    result = run_command("random 1 --requests 100 --nodes 3 --joins 5 --crashes 7")
-    expect result.exit_code == 0 and result.stdout.contains("ok      no newcomer served")
-    expect result.stdout.count(" asks to join\n") == 5 and result.stdout.count(" crashes\n") == 7
-  })
+  result = run_tool("random 1 --requests 100 --nodes 3 --joins 5 --crashes 7")
+  expect result.exit_code == 0 and result.stdout.contains("ok      no newcomer served")
+  expect result.stdout.count(" asks to join\n") == 5 and result.stdout.count(" crashes\n") == 7
 }
 
 test "--show chooses how much of the history is printed" with scenarios {
-  with_tool(() => {
-    for level, detail in Detail.all {
-      shown = run_command("random --requests 10 --show {detail.name}").stdout
-      expect shown.contains("is asked #0") == (level >= 1)
-      expect shown.contains("sends INV") == (level >= 2)
-    }
-  })
+  for level, detail in Detail.all {
+    shown = run_tool("random --requests 10 --show {detail.name}").stdout
+    expect shown.contains("is asked #0") == (level >= 1)
+    expect shown.contains("sends INV") == (level >= 2)
+  }
 }
 
 test "a sweep prints a line for each seed" with scenarios {
   line = "5 survivors, 0 replayed writes, ok"
-  with_tool(() => {
-    expect run_command("sweep 7 8 --requests 20 --loss 0 {calm}")
-      == CommandResult { stdout: "seed 7: {line}\nseed 8: {line}\n2 passed, 0 failed\n" }
-  })
+  expect run_tool("sweep 7 8 --requests 20 --loss 0 {no_faults}")
+    == CommandResult { stdout: "seed 7: {line}\nseed 8: {line}\n2 passed, 0 failed\n" }
 }
 
 test "a run that fails a check exits with 1" with scenarios {
   command = each("random 1", "sweep 1 1")
-  with_tool(() => {
-    result = run_command("{command} --nodes 2 --requests 1 --writes 100 --loss 100 {calm}")
-    expect result.exit_code == 1 and result.stdout.contains("still unreadable")
-  })
+  result = run_tool("{command} --nodes 2 --requests 1 --writes 100 --loss 100 {no_faults}")
+  expect result.exit_code == 1 and result.stdout.contains("still unreadable")
 }
 
 test "a wrong command line exits with 2" with scenarios {
@@ -122,39 +93,8 @@ test "a wrong command line exits with 2" with scenarios {
     ("sweep 1 2 --show faults", "no --show"),
   )
 
-  with_tool(() => {
-    result = run_command(arguments)
-    expect result.exit_code == 2 and result.stdout == "" and result.stderr.contains(complaint)
-  })
-}
-
-const usual_checks_pass = """
-  Checks
-    ok      no replica answered from an invalidated copy
-    ok      no answer was older than one given before its request began
-    ok      at most one conditional update of each version succeeded
-    ok      no conditional update overwrote a write that it hadn't seen
-    ok      every read returned a real write, and never a lost update
-    ok      no node was removed during its lease, or served a client afterwards
-    ok      the survivors finished every write, and agree
-  """
-
-const all_checks_pass =
-  "{usual_checks_pass}\n  ok      no newcomer served a client before it had caught up"
-
-fn result_of(script: Str, show: Str) -> CommandResult {
-  var result = CommandResult {}
-  scenarios.run(main, autostart: false, () => {
-    write_file("s.txt", script)
-    result = run_command("run s.txt --show {show}")
-  })
-
-  result
-}
-
-fn expect_report(script: Str, history: Str, totals: Str) {
-  stdout = "{history}\n\nReplayed writes\n  none\n\n{totals}\n\n{all_checks_pass}\n"
-  expect result_of(script, "faults") == CommandResult { stdout }
+  result = run_tool(arguments)
+  expect result.exit_code == 2 and result.stdout == "" and result.stderr.contains(complaint)
 }
 
 test "a newcomer refuses, catches up, and then serves like any member" with scenarios {
@@ -169,15 +109,16 @@ test "a newcomer refuses, catches up, and then serves like any member" with scen
     500ms n1 update oat shelf-3 if v2.n0
     """
 
-  history = """
+  report = """
     History
          25.0ms  n0 crashes
         121.0ms  n0 is removed, as its lease has expired; epoch 1 begins
         205.0ms  n3 asks to join
         206.0ms  n3 is admitted; epoch 2 begins
-    """
 
-  totals = """
+    Replayed writes
+      none
+
     Totals
       reads: 1 done, 1 refused
       updates: 1 done, 1 outdated
@@ -185,7 +126,7 @@ test "a newcomer refuses, catches up, and then serves like any member" with scen
       survivors: n1, n2, n3
     """
 
-  expect_report(script, history, totals)
+  expect play(script, show: :faults) == passing(report, has_newcomer: true)
 }
 
 test "a record outlives every original node" with scenarios {
@@ -201,7 +142,7 @@ test "a record outlives every original node" with scenarios {
     1300ms n2 read oat
     """
 
-  history = """
+  report = """
     History
         105.0ms  n2 asks to join
         106.0ms  n2 is admitted; epoch 1 begins
@@ -211,9 +152,10 @@ test "a record outlives every original node" with scenarios {
         606.0ms  n3 is admitted; epoch 3 begins
         905.0ms  n1 crashes
        1001.0ms  n1 is removed, as its lease has expired; epoch 4 begins
-    """
 
-  totals = """
+    Replayed writes
+      none
+
     Totals
       reads: 1 done
       updates: 1 done
@@ -221,7 +163,7 @@ test "a record outlives every original node" with scenarios {
       survivors: n2, n3
     """
 
-  expect_report(script, history, totals)
+  expect play(script, show: :faults) == passing(report, has_newcomer: true)
 }
 
 test "a newcomer doesn't push out the only node that has the records" with scenarios {
@@ -236,14 +178,15 @@ test "a newcomer doesn't push out the only node that has the records" with scena
     950ms n0 read oat
     """
 
-  history = """
+  report = """
     History
           5.0ms  n0 is isolated for 500ms
          15.0ms  n1 asks to join
          16.0ms  n1 is admitted; epoch 1 begins
-    """
 
-  totals = """
+    Replayed writes
+      none
+
     Totals
       reads: 1 done, 1 refused
       updates: 1 done
@@ -251,7 +194,7 @@ test "a newcomer doesn't push out the only node that has the records" with scena
       survivors: n0, n1
     """
 
-  expect_report(script, history, totals)
+  expect play(script, show: :faults) == passing(report, has_newcomer: true)
 }
 
 test "a newcomer keeps refusing if nobody is left to catch up from" with scenarios {
@@ -266,15 +209,16 @@ test "a newcomer keeps refusing if nobody is left to catch up from" with scenari
     610ms n2 write oat shelf-2
     """
 
-  history = """
+  report = """
     History
          25.0ms  n0 crashes
          25.0ms  n1 crashes
         305.0ms  n2 asks to join
         306.0ms  n2 is admitted; epoch 1 begins
-    """
 
-  totals = """
+    Replayed writes
+      none
+
     Totals
       reads: 1 refused
       writes: 1 done, 1 refused
@@ -282,7 +226,7 @@ test "a newcomer keeps refusing if nobody is left to catch up from" with scenari
       still catching up: n2
     """
 
-  expect_report(script, history, totals)
+  expect play(script, show: :faults) == passing(report, has_newcomer: true)
 }
 
 test "a newcomer that crashes with its request on the way is admitted, and then removed"
@@ -297,15 +241,16 @@ test "a newcomer that crashes with its request on the way is admitted, and then 
     400ms n0 update oat shelf-2 if v2.n0
     """
 
-  history = """
+  report = """
     History
         205.0ms  n2 asks to join
         205.0ms  n2 crashes
         206.0ms  n2 is admitted; epoch 1 begins
         311.0ms  n2 is removed, as its lease has expired; epoch 2 begins
-    """
 
-  totals = """
+    Replayed writes
+      none
+
     Totals
       reads: 1 done
       updates: 1 done
@@ -313,7 +258,7 @@ test "a newcomer that crashes with its request on the way is admitted, and then 
       survivors: n0, n1
     """
 
-  expect_report(script, history, totals)
+  expect play(script, show: :faults) == passing(report, has_newcomer: true)
 }
 
 test "two nodes join at once, from lines that are out of order" with scenarios {
@@ -327,22 +272,23 @@ test "two nodes join at once, from lines that are out of order" with scenarios {
     0ms n0 write oat shelf-1
     """
 
-  history = """
+  report = """
     History
         105.0ms  n1 asks to join
         105.0ms  n2 asks to join
         106.0ms  n1 is admitted; epoch 1 begins
         106.0ms  n2 is admitted; epoch 2 begins
-    """
 
-  totals = """
+    Replayed writes
+      none
+
     Totals
       updates: 2 done
       writes: 1 done
       survivors: n0, n1, n2
     """
 
-  expect_report(script, history, totals)
+  expect play(script, show: :faults) == passing(report, has_newcomer: true)
 }
 
 test "a wrong join, or a step before a join, exits with 2 and gives the line" with scenarios {
@@ -357,14 +303,14 @@ test "a wrong join, or a step before a join, exits with 2 and gives the line" wi
     ),
   )
 
-  expect result_of(script, "faults")
+  expect play(script, show: :faults)
     == CommandResult { exit_code: 2, stderr: "hermes: {complaint}\n" }
 }
 
 test "--show messages has each copied record's version, and whether it's readable" with scenarios {
   script = "nodes 1\n0ms n0 write oat shelf-1\n5ms n1 join\n20ms n0 write rye shelf-2"
   copies = "COPY [oat v2.n0 (shelf-1) readable, rye v2.n0 (shelf-2) unreadable] in epoch 1"
-  shown = result_of(script, "messages").stdout
+  shown = play(script, show: :messages).stdout
   for line in [
     "n1 sends FETCH to n0",
     "n0 gets FETCH from n1",
@@ -375,12 +321,7 @@ test "--show messages has each copied record's version, and whether it's readabl
   }
 
   expect shown.contains("Replayed writes\n  none")
-  expect not result_of(script, "requests").stdout.contains("COPY")
-}
-
-fn expect_passing_run(script: Str, report: Str) {
-  expect result_of(script, "requests")
-    == CommandResult { stdout: "{report}\n\n{usual_checks_pass}\n" }
+  expect not play(script, show: :requests).stdout.contains("COPY")
 }
 
 test "a request that's answered before its node next looks doesn't run out of time" with scenarios {
@@ -411,7 +352,7 @@ test "a request that's answered before its node next looks doesn't run out of ti
       survivors: n0, n1, n2
     """
 
-  expect_passing_run(script, report)
+  expect play(script) == passing(report)
 }
 
 test "a read runs out of time, and those behind it keep waiting" with scenarios {
@@ -448,7 +389,7 @@ test "a read runs out of time, and those behind it keep waiting" with scenarios 
       survivors: n0
     """
 
-  expect_passing_run(script, report)
+  expect play(script) == passing(report)
 }
 
 test "a waiting update runs out of time, and its client can start afresh" with scenarios {
@@ -487,7 +428,7 @@ test "a waiting update runs out of time, and its client can start afresh" with s
       survivors: n0
     """
 
-  expect_passing_run(script, report)
+  expect play(script) == passing(report)
 }
 
 test "requests that run out together are answered in the order asked" with scenarios {
@@ -532,7 +473,7 @@ test "requests that run out together are answered in the order asked" with scena
       survivors: n0
     """
 
-  expect_passing_run(script, report)
+  expect play(script) == passing(report)
 }
 
 test "a stalled node counts a request's time from when it wakes" with scenarios {
@@ -567,7 +508,7 @@ test "a stalled node counts a request's time from when it wakes" with scenarios 
       survivors: n0
     """
 
-  expect_passing_run(script, report)
+  expect play(script) == passing(report)
 }
 
 test "a refusal for want of a lease comes before one for time" with scenarios {
@@ -598,12 +539,12 @@ test "a refusal for want of a lease comes before one for time" with scenarios {
       survivors: n0
     """
 
-  expect_passing_run(script, report)
+  expect play(script) == passing(report)
 }
 
 test "a plain write with a time limit exits with 2 and gives the line" with scenarios {
   script = "nodes 2\n0ms n0 read oat within 5ms\n1ms n0 write oat shelf-1 within 5ms\n"
-  expect result_of(script, "requests")
+  expect play(script, show: :requests)
     == CommandResult { exit_code: 2, stderr: "hermes: line 3: a plain write takes no `within`\n" }
 }
 
@@ -619,7 +560,7 @@ test "an update that has begun isn't reported lost, since it may still be read" 
     300ms n2 read oat
     """
 
-  result = result_of(script, "requests")
+  result = play(script, show: :requests)
   expect result.exit_code == 0 and result.stdout.contains("found oat v1.n0 (shelf-1)")
   expect result.stdout.contains("{totals}  survivors:")
 }
@@ -652,20 +593,15 @@ test "a deadline that nothing reaches leaves a random run as it was" with scenar
     """
 
   option = each("", " --deadline 1h")
-  with_tool(() => {
-    expect run_command("random 3 --requests 60{option}")
-      == CommandResult { stdout: "{report}\n\n{usual_checks_pass}\n" }
-  })
+  expect run_tool("random 3 --requests 60{option}") == passing(report)
 }
 
 test "a short deadline makes reads and updates run out of time" with scenarios {
-  with_tool(() => {
-    result = run_command("random 3 --writes 40 --deadline 1ms --show requests")
-    refused = result.stdout.count(": refused, as its time ran out\n")
-    lost = result.stdout.count(": lost, as its time ran out\n")
-    expect result.exit_code == 0 and refused > 0 and lost > 0
-    expect result.stdout.contains("  out of time: {refused + lost}\n  survivors:")
-  })
+  result = run_tool("random 3 --writes 40 --deadline 1ms --show requests")
+  refused = result.stdout.count(": refused, as its time ran out\n")
+  lost = result.stdout.count(": lost, as its time ran out\n")
+  expect result.exit_code == 0 and refused > 0 and lost > 0
+  expect result.stdout.contains("  out of time: {refused + lost}\n  survivors:")
 }
 
 test "the records survive a short outage of every node, and then a crash" with scenarios {
@@ -701,7 +637,7 @@ test "the records survive a short outage of every node, and then a crash" with s
       survivors: n1, n2
     """
 
-  expect_passing_run(script, report)
+  expect play(script) == passing(report)
 }
 
 test "extra time keeps a slower member, but gives it no lease" with scenarios {
@@ -738,7 +674,7 @@ test "extra time keeps a slower member, but gives it no lease" with scenarios {
       survivors: n0, n1
     """
 
-  expect_passing_run(script, report)
+  expect play(script) == passing(report)
 }
 
 test "a crashed member gets extra time only once" with scenarios {
@@ -774,7 +710,7 @@ test "a crashed member gets extra time only once" with scenarios {
       survivors: n0, n1
     """
 
-  expect_passing_run(script, report)
+  expect play(script) == passing(report)
 }
 
 test "a donor that wakes answers only the first FETCH that waited for it" with scenarios {
@@ -818,11 +754,10 @@ test "a donor that wakes answers only the first FETCH that waited for it" with s
       survivors: n0, n1
     """
 
-  expect result_of(script, "messages")
-    == CommandResult { stdout: "{report}\n\n{all_checks_pass}\n" }
+  expect play(script, show: :messages) == passing(report, has_newcomer: true)
 }
 
-const silent = "--nodes 3 --loss 100 --requests 0 {calm}"
+const silent = "--nodes 3 --loss 100 --requests 0 {no_faults}"
 
 test "a run that gives up says so at the end of its totals" with scenarios {
   report = """
@@ -837,22 +772,17 @@ test "a run that gives up says so at the end of its totals" with scenarios {
       gave up: at 11055.0ms, before the nodes had settled
     """
 
-  with_tool(() => {
-    expect run_command("random {silent}")
-      == CommandResult { stdout: "{report}\n\n{usual_checks_pass}\n" }
-  })
+  expect run_tool("random {silent}") == passing(report)
 }
 
 test "a sweep says which seeds gave up, and counts them by their checks" with scenarios {
   line = "3 survivors, 0 replayed writes, gave up, ok"
-  with_tool(() => {
-    expect run_command("sweep 1 2 {silent}")
-      == CommandResult { stdout: "seed 1: {line}\nseed 2: {line}\n2 passed, 0 failed\n" }
+  expect run_tool("sweep 1 2 {silent}")
+    == CommandResult { stdout: "seed 1: {line}\nseed 2: {line}\n2 passed, 0 failed\n" }
 
-    failed = run_command("sweep 1 1 --nodes 2 --requests 1 --writes 100 --loss 100 {calm}")
-    expect failed.exit_code == 1 and failed.stdout.contains(" writes, gave up, FAILED: ")
-    expect failed.stdout.ends_with("\n0 passed, 1 failed\n")
-  })
+  failed = run_tool("sweep 1 1 --nodes 2 --requests 1 --writes 100 --loss 100 {no_faults}")
+  expect failed.exit_code == 1 and failed.stdout.contains(" writes, gave up, FAILED: ")
+  expect failed.stdout.ends_with("\n0 passed, 1 failed\n")
 }
 
 test "a script that's over a limit exits with 2, and gives the line and the limit" with scenarios {
@@ -863,7 +793,7 @@ test "a script that's over a limit exits with 2, and gives the line and the limi
     ("nodes 3\n0ms n0 write oat shelf-1\n167h n1 stall 61m\n", "line 3: {too_late}"),
   )
 
-  expect result_of(script, "faults")
+  expect play(script, show: :faults)
     == CommandResult { exit_code: 2, stderr: "hermes: {complaint}\n" }
 }
 
@@ -879,15 +809,11 @@ test "an option that's over a limit exits with 2, and gives the limit" with scen
     ("--nodes 999 --joins 2", "at most 1,000 nodes"),
   )
 
-  with_tool(() => {
-    result = run_command("{command} {options} --requests 0 {calm}")
-    expect result.exit_code == 2 and result.stdout == "" and result.stderr.contains(complaint)
-  })
+  result = run_tool("{command} {options} --requests 0 {no_faults}")
+  expect result.exit_code == 2 and result.stdout == "" and result.stderr.contains(complaint)
 }
 
 test "options may reach their limits, and a deadline has none" with scenarios {
   options = each("--lease 1h", "--max-gap 1h", "--deadline 36000y")
-  with_tool(() => {
-    expect run_command("sweep 1 1 {options} --requests 0 {calm}").exit_code == 0
-  })
+  expect run_tool("sweep 1 1 {options} --requests 0 {no_faults}").exit_code == 0
 }
