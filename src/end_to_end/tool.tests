@@ -5,8 +5,6 @@ import /src/report { Detail }
 
 const examples = embed "../../examples/"
 
-pub const no_faults = "--stalls 0 --crashes 0 --partitions 0"
-
 // The machine has the examples, and any `script` as script.txt.
 pub fn run_tool(arguments: Str, script: Str? = none) -> CommandResult {
   var result = CommandResult {}
