@@ -123,3 +123,27 @@ test "a wrong join, or a newcomer that's named too soon, is reported with its li
 
   expect parse("nodes 3\n{lines}") fails bad and bad == BadLine { number, problem }
 }
+
+test "of two mistakes, an unknown node comes first only if nobody joins" {
+  (lines, without_join, with_join) = each(
+    ("5ms n7 read oat\n9ms n0 dance", (2, Problem.bad_node), (3, Problem.bad_action)),
+    ("5ms n7 dance", (2, Problem.bad_node), (2, Problem.bad_action)),
+    ("5ms n0 cut n7 soon", (2, Problem.bad_node), (2, Problem.bad_time)),
+    ("169h n7 crash", (2, Problem.bad_node), (2, Problem.too_late)),
+    ("9ms n7 crash\n5ms n8 crash", (2, Problem.bad_node), (3, Problem.not_joined)),
+  )
+
+  expect parse("nodes 2\n{lines}") fails bad and (bad.number, bad.problem) == without_join
+  expect parse("nodes 2\n{lines}\n1ms n2 join") fails bad and (bad.number, bad.problem) == with_join
+}
+
+test "a step's time is checked before its node, and its time limit before its operands" {
+  (line, problem) = each(
+    ("soon n7 crash", Problem.bad_time),
+    ("0s n0 update oat bench if v2 within soon", Problem.bad_limit),
+    ("0s n0 read \u{1b} within soon", Problem.bad_limit),
+    ("0s n0 write \u{1b} bench within soon", Problem.limited_write),
+  )
+
+  expect parse("nodes 2\n{line}") fails bad and bad == BadLine { number: 2, problem }
+}

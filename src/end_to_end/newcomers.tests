@@ -256,3 +256,41 @@ test "a donor that wakes answers only the first FETCH that waited for it" with s
 
   expect play(script, show: :messages) == passing(report, has_newcomer: true)
 }
+
+test "a donor that wakes answers each newcomer that waited for it" with scenarios {
+  script = """
+    nodes 1
+    0ms n0 write oat shelf-1
+    15ms n1 join
+    15ms n2 join
+    25ms n0 stall 40ms
+    67ms n2 read oat
+    """
+
+  report = """
+    History
+          0.0ms  n0 is asked #0: write oat shelf-1
+          0.0ms  n0 begins #0 as v2.n0
+          0.0ms  n0 answers #0: wrote oat v2.n0
+         15.0ms  n1 asks to join
+         15.0ms  n2 asks to join
+         16.0ms  n1 is admitted; epoch 1 begins
+         16.0ms  n2 is admitted; epoch 2 begins
+         25.0ms  n0 stalls for 40ms
+         65.0ms  n0 resumes
+         66.0ms  n1 has caught up
+         66.0ms  n2 has caught up
+         67.0ms  n2 is asked #1: read oat
+         67.0ms  n2 answers #1: found oat v2.n0 (shelf-1)
+
+    Replayed writes
+      none
+
+    Totals
+      reads: 1 done
+      writes: 1 done
+      survivors: n0, n1, n2
+    """
+
+  expect play(script) == passing(report, has_newcomer: true)
+}

@@ -1,5 +1,5 @@
 // Reports of runs in which leases expire: who gets extra time, and who is removed.
-import server/scenarios
+import server/scenarios { CommandResult }
 import ./tool { passing, play }
 
 test "the records survive a short outage of every node, and then a crash" with scenarios {
@@ -109,6 +109,76 @@ test "a crashed member gets extra time only once" with scenarios {
     """
 
   expect play(script) == passing(report)
+}
+
+test "extra time counts as used even if it added nothing to the lease" with scenarios {
+  script = """
+    nodes 2
+    5ms n0 isolate 100ms
+    5ms n1 isolate 100ms
+    115ms n0 isolate 200ms
+    115ms n1 isolate 190ms
+    """
+
+  report = """
+    History
+          5.0ms  n0 is isolated for 100ms
+          5.0ms  n1 is isolated for 100ms
+        115.0ms  n0 is isolated for 200ms
+        115.0ms  n1 is isolated for 190ms
+        311.0ms  n0 is removed, as its lease has expired; epoch 1 begins
+
+    Replayed writes
+      none
+
+    Totals
+      survivors: n1
+    """
+
+  expect play(script) == passing(report)
+}
+
+test "a frozen node is removed during its lease, and gives a stale answer" with scenarios {
+  script = """
+    nodes 2
+    0ms n1 freeze 300ms
+    150ms n0 write oat shelf-1
+    300ms n1 read oat
+    """
+
+  report = """
+    History
+          0.0ms  n1 freezes for 300ms, with its clock stopped
+        101.0ms  n1 is removed, as its lease has expired; epoch 1 begins
+        150.0ms  n0 is asked #0: write oat shelf-1
+        150.0ms  n0 begins #0 as v2.n0
+        150.0ms  n0 answers #0: wrote oat v2.n0
+        300.0ms  n1 resumes
+        300.0ms  n1 is asked #1: read oat
+        300.0ms  n1 answers #1: found oat v0 (no location)
+
+    Replayed writes
+      none
+
+    Totals
+      reads: 1 done
+      writes: 1 done
+      survivors: n0
+
+    Checks
+      ok      no replica answered from an invalidated copy
+      FAILED  no answer was older than one given before its request began
+                at 300ms, n1 answered oat v0, though v2.n0 had completed
+      ok      at most one conditional update of each version succeeded
+      ok      no conditional update overwrote a write that it hadn't seen
+      ok      every read returned a real write, and never a lost update
+      FAILED  no node was removed during its lease, or served a client afterwards
+                at 101ms, n1 was removed with 100ms of its lease left
+                at 300ms, n1 answered oat v0
+      ok      the survivors finished every write, and agree
+    """
+
+  expect play(script) == CommandResult { exit_code: 1, stdout: "{report}\n" }
 }
 
 test "a run shows what its last faults lead to" with scenarios {
