@@ -25,7 +25,14 @@ pub table Problem | message: LogLine {
 
 pub data BadLine { number: Int, problem: Problem }
 
-data Line { number: Int, step: Step }
+// When a step runs and whom it names, which is read before the rest of its line.
+data Heading { at: Duration, node: NodeId, peer: NodeId? }
+
+data Line { number: Int, heading: Heading, step: Step }
+
+fn Heading.names_unknown_node(self, node_count: Int) -> Bool {
+  @node >= node_count or (@peer is some(peer) and peer >= node_count)
+}
 
 pub fn parse(text: Str) -> Scenario {
   // No script gets past the limits, whatever its lines and their order.
@@ -46,9 +53,10 @@ pub fn parse(text: Str) -> Scenario {
       match node_count {
         none => node_count = parse_node_count(words)
         some(count) => {
-          // Which newcomers a step may name depends on the other lines, so that's checked later.
-          step = parse_step(words, if has_join { none } else { count })
-          lines.push(Line { number: index + 1, step })
+          // If nobody joins, an unknown node is wrong at any time, so it's reported in line order.
+          heading = parse_heading(words)
+          if not has_join and heading.names_unknown_node(count) { fail Problem.bad_node }
+          lines.push(Line { number: index + 1, heading, step: parse_step(heading, words[2..]) })
         }
       }
     } catch problem {
@@ -71,15 +79,14 @@ fn check_newcomers(lines: [Line], original_count: NodeCount) {
   for line in lines.sorted_by(line => line.step.at) {
     invariant node_count <= max_nodes
 
-    Step { node, action, .. } = line.step
-    if action == :join {
+    if line.step.action == :join {
       if node_count == max_nodes {
         fail BadLine { number: line.number, problem: :too_many_nodes }
       }
 
-      if node != node_count { fail BadLine { number: line.number, problem: :bad_join } }
+      if line.step.node != node_count { fail BadLine { number: line.number, problem: :bad_join } }
       node_count += 1
-    } else if node >= node_count or (action is :suffer(:cut(peer, _)) and peer >= node_count) {
+    } else if line.heading.names_unknown_node(node_count) {
       fail BadLine { number: line.number, problem: :not_joined }
     }
   }
@@ -99,48 +106,61 @@ fn parse_node_count(words: [Str]) -> NodeCount {
   NodeCount.of(count) else fail Problem.no_node_count
 }
 
-fn parse_step(words: [Str], node_count: NodeCount?) -> Step {
-  [at_word, node_word, _, ..] = words else fail Problem.bad_step
-  at = parse_time(at_word)
-  node = parse_node(node_word, node_count)
-  time_limit = parse_time_limit(words[2..])
-  end = if time_limit is none { words.size } else { words.size - 2 }
-  action = parse_action(words[2..end], node_count)
-  if action is :suffer(:cut(peer, _)) and peer == node { fail Problem.bad_peer }
-  step = Step { at, node, action, time_limit }
+fn parse_heading(words: [Str]) -> Heading {
+  [at, node, _, ..] = words else fail Problem.bad_step
+  Heading {
+    at: parse_time(at),
+    node: parse_node(node),
+    peer: if words[2..] is ["cut", peer, _] { parse_node(peer) } else { none },
+  }
+}
+
+fn parse_step(heading: Heading, action_words: [Str]) -> Step {
+  (action, time_limit) = parse_action(action_words)
+  if heading.peer == heading.node { fail Problem.bad_peer }
+  step = Step { at: heading.at, node: heading.node, action, time_limit }
   if step.ends_at() > latest_end { fail Problem.too_late }
   step
 }
 
-// This goes by position, since a sample or a location may be called `within` too.
-fn parse_time_limit(words: [Str]) -> Duration? {
+// Returns the action and its time limit. A wrong limit is reported before a wrong operand.
+fn parse_action(words: [Str]) -> (Action, Duration?) {
   match words {
-    ["read", _, "within", word]
-        | ["update", _, _, "within", word]
-        | ["update", _, _, "if", _, "within", word] => {
-      if time.parse_duration(word) is some(limit) and limit > 0s { return limit }
-      fail Problem.bad_limit
+    ["read", sample, ..] => {
+      time_limit = parse_time_limit(words[2..])
+      (:ask(name(sample), :read), time_limit)
     }
-    ["write", _, _, "within", _] => fail Problem.limited_write
-    else => none
+    ["update", sample, location, "if", version, ..] => {
+      time_limit = parse_time_limit(words[5..])
+      expected = parse_stamp(version) else fail Problem.bad_version
+      (:ask(name(sample), :update(name(location), expected)), time_limit)
+    }
+    ["update", sample, location, ..] => {
+      time_limit = parse_time_limit(words[3..])
+      (:update_newest(name(sample), name(location)), time_limit)
+    }
+    else => (parse_unlimited_action(words), none)
   }
 }
 
-fn parse_action(words: [Str], node_count: NodeCount?) -> Action {
+// Reads what follows the operands of a read or an update.
+fn parse_time_limit(words: [Str]) -> Duration? {
+  if words.is_empty() { return none }
+  ["within", word] = words else fail Problem.bad_action
+  if time.parse_duration(word) is some(limit) and limit > 0s { return limit }
+  fail Problem.bad_limit
+}
+
+fn parse_unlimited_action(words: [Str]) -> Action {
   match words {
-    ["read", sample] => :ask(name(sample), :read)
     ["write", sample, location] => :ask(name(sample), :write(name(location)))
-    ["update", sample, location] => :update_newest(name(sample), name(location))
-    ["update", sample, location, "if", version] => {
-      expected = parse_stamp(version) else fail Problem.bad_version
-      :ask(name(sample), :update(name(location), expected))
-    }
+    ["write", _, _, "within", _] => fail Problem.limited_write
     ["join"] => :join
     ["crash"] => :suffer(:crash)
     ["stall", length] => :suffer(:stall(parse_time(length)))
     ["freeze", length] => :suffer(:freeze(parse_time(length)))
     ["isolate", length] => :suffer(:isolate(parse_time(length)))
-    ["cut", peer, length] => :suffer(:cut(parse_node(peer, node_count), parse_time(length)))
+    ["cut", peer, length] => :suffer(:cut(parse_node(peer), parse_time(length)))
     else => fail Problem.bad_action
   }
 }
@@ -159,11 +179,7 @@ fn parse_time(word: Str) -> Duration {
   fail Problem.bad_time
 }
 
-fn parse_node(word: Str, node_count: NodeCount?) -> NodeId {
-  node = number_after("n", word) else fail Problem.bad_node
-  if node_count is some(count) and node >= count { fail Problem.bad_node }
-  node
-}
+fn parse_node(word: Str) -> NodeId { number_after("n", word) else fail Problem.bad_node }
 
 fn parse_stamp(word: Str) -> Stamp? {
   if word == "v0" { return blank.stamp }
