@@ -26,13 +26,14 @@ pub fn Network.new(conditions: Conditions, seed: Int) -> Network {
 }
 
 // Loses what's sent either way from now on. Packets that are already in flight still arrive.
-// Without a peer, the node is cut off from everything.
-pub fn Network.cut(edit self, node: NodeId, peer: NodeId?, until: Duration) {
-  edit end = match peer {
-    some(other) => @cut_until.get_or_insert(link(node, other), until)
-    none => @isolated_until.get_or_insert(node, until)
-  }
+pub fn Network.cut(edit self, node: NodeId, peer: NodeId, until: Duration) {
+  edit end = @cut_until.get_or_insert(link(node, peer), until)
+  end = max(end, until)
+}
 
+// The same for all of a node's links, including the one to the membership service.
+pub fn Network.isolate(edit self, node: NodeId, until: Duration) {
+  edit end = @isolated_until.get_or_insert(node, until)
   end = max(end, until)
 }
 

@@ -9,7 +9,7 @@ test "a cut link loses packets both ways until it heals, and leaves other links 
 
 test "an isolated node can't reach the membership service either" {
   var network = Network(Conditions {}, 1)
-  network.cut(0, none, 10ms)
+  network.isolate(0, 10ms)
   expect network.send(:node(0), each(Endpoint.node(2), :membership_service), 0ms).is_empty()
   expect network.send(:node(1), :membership_service, 0ms) == [1ms]
 }
@@ -23,16 +23,24 @@ test "packets are lost, duplicated and delayed as the conditions say" {
   expect fates.any(arrivals => not arrivals.is_sorted())
 }
 
-data Break { node: NodeId, peer: NodeId?, until: Duration }
+// An outage of the link to `peer`, or else of all the node's links.
+data Outage { node: NodeId, peer: NodeId?, until: Duration }
+
+fn Network.suffer(edit self, outage: Outage) {
+  match outage.peer {
+    some(peer) => @cut(outage.node, peer, outage.until)
+    none => @isolate(outage.node, outage.until)
+  }
+}
 
 test "a packet is lost exactly while some outage covers its way, however they overlap" (seed: Int) {
-  var rng = random.new(seed), network = Network(Conditions {}, 1), outages = List<Break>()
+  var rng = random.new(seed), network = Network(Conditions {}, 1), outages = List<Outage>()
   ends: List<Endpoint> = [:node(0), :node(1), :node(2), :membership_service]
   for ms in 0..40 {
     (now, node) = (ms * 1ms, rng.below(3))
     peer: NodeId? = if rng.chance(0.8) { (node + rng.between(1, 2)) % 3 } else { none }
-    outage = Break { node, peer, until: now + rng.below(8) * 1ms }
-    network.cut(outage.node, outage.peer, outage.until)
+    outage = Outage { node, peer, until: now + rng.below(8) * 1ms }
+    network.suffer(outage)
     outages.push(outage)
 
     for from in ends {
@@ -54,7 +62,8 @@ test "a packet costs no more for there being many outages, of either kind" {
   (node_count, isolated) = (each(10, 1000), each(0.0, 0.5, 1.0))
   for _ in 0..200_000 {
     peer: NodeId? = if rng.chance(isolated) { none } else { rng.between(2, node_count - 1) }
-    network.cut(rng.between(2, node_count - 1), peer, rng.between(1, 3600) * 1s)
+    node = rng.between(2, node_count - 1)
+    network.suffer(Outage { node, peer, until: rng.between(1, 3600) * 1s })
   }
 
   for ms in 0..200_000 {

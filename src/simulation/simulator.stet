@@ -49,28 +49,19 @@ pub fn run(scenario: Scenario) -> History {
     simulator.act(step)
   }
 
-  max_delay = scenario.conditions.max_delay
-  quiet_at = (scenario.steps.map(step => step.ends_at()).max() else 0s) + max_delay
-  simulator.run_until(quiet_at)
-
-  patience = 10s + (scenario.lease + max_delay) * 10
-  while not simulator.is_settled(quiet_at)
-      and simulator.now < max(quiet_at, simulator.last_answer_at) + patience {
-    simulator.run_until(simulator.now + tick_interval)
-  }
-
-  var survivors = List<Survivor>(), still_catching_up = List<NodeId>()
-  for id, machine in simulator.machines {
-    if not simulator.is_live_member(id) { continue }
-    if machine.node.has_caught_up() {
-      survivors.push(Survivor { node: id, copies: machine.copies() })
-    } else {
-      still_catching_up.push(id)
-    }
-  }
-
-  gave_up_at: Duration? = if simulator.is_settled(quiet_at) { none } else { simulator.now }
+  // By this time every fault is over, and what was sent during one has arrived.
+  last_end = scenario.steps.map(step => step.ends_at()).max() else 0s
+  quiet_at = last_end + scenario.conditions.max_delay
+  gave_up_at = simulator.settle(quiet_at, patience_for(scenario))
+  (survivors, still_catching_up) = simulator.live_members()
   History { entries: take simulator.entries, survivors, still_catching_up, gave_up_at }
+}
+
+// How long a run may go on without an answer before it gives up. Removing a member and replaying
+// its writes takes a few leases and a few packets, so ten of each is ample. The 10s is for lost
+// packets, which are sent again at a fixed rate, however short the lease.
+fn patience_for(scenario: Scenario) -> Duration {
+  10s + (scenario.lease + scenario.conditions.max_delay) * 10
 }
 
 fn Simulator.new(scenario: Scenario) -> Simulator {
@@ -119,6 +110,18 @@ fn Simulator.run_until(edit self, end: Duration) {
   @now = end
 }
 
+// Runs on until the nodes have settled, or else returns when it gave up. Each answer to a client is
+// progress, and starts the wait afresh.
+fn Simulator.settle(edit self, quiet_at: Duration, patience: Duration) -> Duration? {
+  @run_until(quiet_at)
+  while not @is_settled(quiet_at) {
+    if @now >= max(quiet_at, @last_answer_at) + patience { return @now }
+    @run_until(@now + tick_interval)
+  }
+
+  none
+}
+
 fn Simulator.act(edit self, step: Step) {
   id = step.node
   match step.action {
@@ -157,7 +160,7 @@ fn Simulator.inflict(edit self, id: NodeId, fault: Fault) {
       @machines[id].stop_clock(@now, @now + length)
       @stall(id, @now + length)
     }
-    :isolate(length) => @network.cut(id, none, @now + length)
+    :isolate(length) => @network.isolate(id, @now + length)
     :cut(peer, length) => @network.cut(id, peer, @now + length)
   }
 }
@@ -182,20 +185,18 @@ fn Simulator.resume(edit self, id: NodeId) {
   @machines[id].status = :running
   @record(id, :resumed)
 
-  // A newcomer asks for the records at every tick, and one copy answers all those requests.
-  var answered = Set<NodeId>()
+  var supplied = Set<NodeId>()
   for input in replace(edit @machines[id].inbox, []) {
-    if input is :transfer(:fetch(newcomer)) and @machines[id].node.is_donor_for(newcomer) {
-      if answered.has(newcomer) {
-        @record(id, :received_transfer(:fetch(newcomer)))
-        continue
-      }
-
-      answered.add(newcomer)
-    }
-
-    @deliver(id, input)
+    @record_receipt(id, input)
+    if not repeats_fetch(@machines[id].node, input, edit supplied) { @feed(id, input) }
   }
+}
+
+// A newcomer asks for the records at every tick, so many FETCHes may wait out a stall. One COPY
+// answers them all. `supplied` collects the newcomers that the donor is answering.
+fn repeats_fetch(donor: Node, input: Input, edit supplied: Set<NodeId>) -> Bool {
+  :transfer(:fetch(newcomer)) = input else return false
+  donor.is_donor_for(newcomer) and not supplied.add(newcomer)
 }
 
 fn Simulator.renew(edit self, id: NodeId, asked_at: Duration, has_caught_up: Bool) {
@@ -221,18 +222,27 @@ fn Simulator.deliver(edit self, id: NodeId, take input: Input) {
     :crashed => {}
     :stalled(_) => @machines[id].inbox.push(input)
     :running => {
-      if input is :message(sample, message) { @record(id, :received(sample, message)) }
-      if input is :transfer(transfer) { @record(id, :received_transfer(transfer)) }
-      edit machine = @machines[id]
-      had_caught_up = machine.node.has_caught_up()
-      outputs = machine.node.handle(input, machine.clock(@now))
-      if machine.node.has_caught_up() and not had_caught_up {
-        @record(id, :caught_up(machine.copies()))
-      }
-
-      for output in take outputs { @carry_out(id, output) }
+      @record_receipt(id, input)
+      @feed(id, input)
     }
   }
+}
+
+fn Simulator.record_receipt(edit self, id: NodeId, input: Input) {
+  if input is :message(sample, message) { @record(id, :received(sample, message)) }
+  if input is :transfer(transfer) { @record(id, :received_transfer(transfer)) }
+}
+
+// Has a running node handle the input, and does what it asks.
+fn Simulator.feed(edit self, id: NodeId, take input: Input) {
+  edit machine = @machines[id]
+  had_caught_up = machine.node.has_caught_up()
+  outputs = machine.node.handle(input, machine.clock(@now))
+  if machine.node.has_caught_up() and not had_caught_up {
+    @record(id, :caught_up(machine.copies()))
+  }
+
+  for output in take outputs { @carry_out(id, output) }
 }
 
 fn Simulator.carry_out(edit self, id: NodeId, take output: Output) {
@@ -293,6 +303,21 @@ fn Simulator.has_settled(self, machine: Machine, quiet_at: Duration) -> Bool {
 
 fn Simulator.is_live_member(self, id: NodeId) -> Bool {
   @machines[id].status != :crashed and @membership.view.members.has(id)
+}
+
+// Returns the live members that have caught up, and those that haven't.
+fn Simulator.live_members(self) -> (List<Survivor>, List<NodeId>) {
+  var survivors = List<Survivor>(), still_catching_up = List<NodeId>()
+  for id, machine in @machines {
+    if not @is_live_member(id) { continue }
+    if machine.node.has_caught_up() {
+      survivors.push(Survivor { node: id, copies: machine.copies() })
+    } else {
+      still_catching_up.push(id)
+    }
+  }
+
+  (survivors, still_catching_up)
 }
 
 fn Simulator.has_survivor(self) -> Bool {
