@@ -12,6 +12,30 @@ test "a random run lists its faults, its replays and its checks" with scenarios 
   }
 }
 
+// This notices a change in what the workload draws, such as no draw for a chance of 0%.
+test "a seed gives the run that it always has" with scenarios {
+  report = """
+    History
+          0.9ms  n2 stalls for 8.086ms
+          8.1ms  n4 is cut off from n3 for 103.961ms
+          9.0ms  n2 resumes
+         11.1ms  n1 crashes
+        113.8ms  n1 is removed, as its lease has expired; epoch 1 begins
+
+    Replayed writes
+      sample-0 v2.n4 (rack-3): replayed by n0, n2, n3; finished by its author at 143.8ms
+
+    Totals
+      reads: 1 done
+      updates: 1 unanswered
+      writes: 2 done
+      survivors: n0, n2, n3, n4
+    """
+
+  expect run_tool("random 1 --requests 4 --writes 0 --stalls 1 --partitions 0 --cuts 1")
+    == passing(report)
+}
+
 test "a random run may crash more nodes than it starts with, if enough join" with scenarios {
   result = run_tool("random 1 --requests 100 --nodes 3 --joins 5 --crashes 7")
   expect result.exit_code == 0 and result.stdout.contains("ok      no newcomer served")

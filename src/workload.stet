@@ -1,5 +1,8 @@
 // Makes a random scenario from a seed: mostly reads, with faults that are aimed at nodes that are
 // writing unless it asks for bystanders.
+//
+// People note a seed in order to repeat its run. Every draw here comes from one stream, so adding,
+// dropping or moving one gives those seeds other scenarios.
 import cli
 import random
 import ./protocol/node { tick_interval }
@@ -63,17 +66,8 @@ pub fn Workload.scenario(self, seed: Int) -> Scenario {
   claim result.node_count + @joins <= 1000
   claim result.lease <= 1h and result.conditions.max_delay <= 1h and @max_gap <= 1h
 
-  var turns = List<Turn>(), rng = random.stream(seed, 1)
-  turns.grow_by(@stalls, :fault(:stall))
-  turns.grow_by(@crashes, :fault(:crash))
-  turns.grow_by(@partitions, :fault(:partition))
-  turns.grow_by(@cuts, :fault(:cut))
-  turns.grow_by(@freezes, :fault(:freeze))
-  turns.grow_to(@requests, :request)
-  turns.grow_by(@joins, :join)
-  rng.shuffle(edit turns)
-  turns.reverse()
-
+  var rng = random.stream(seed, 1)
+  turns = @shuffled_turns(edit rng)
   var generator = Generator {
     workload: self,
     rng,
@@ -101,6 +95,23 @@ pub fn Workload.scenario(self, seed: Int) -> Scenario {
   }
 }
 
+// Returns them with the first turn last, since the generator pops them.
+fn Workload.shuffled_turns(self, edit rng: random.Rng) -> List<Turn> {
+  var turns = List<Turn>()
+  turns.grow_by(@stalls, :fault(:stall))
+  turns.grow_by(@crashes, :fault(:crash))
+  turns.grow_by(@partitions, :fault(:partition))
+  turns.grow_by(@cuts, :fault(:cut))
+  turns.grow_by(@freezes, :fault(:freeze))
+  turns.grow_to(@requests, :request)
+  turns.grow_by(@joins, :join)
+  rng.shuffle(edit turns)
+
+  // Either order is as random, but a seed's turns run in the order that the shuffle left them.
+  turns.reverse()
+  turns
+}
+
 fn Generator.take_turn(edit self, turn: Turn) {
   match turn {
     :request => @add_request()
@@ -125,8 +136,13 @@ fn Generator.time_up_to(edit self, limit: Duration) -> Duration {
 
 fn Generator.any_sample(edit self) -> Text { "sample-{@rng.below(@workload.samples)}" }
 
-// This draws nothing at 0%, so an option that isn't used leaves every seed's scenario as it was.
-fn Generator.happens(edit self, chance: Percent) -> Bool { chance > 0 and @rng.below(100) < chance }
+fn Generator.happens(edit self, chance: Percent) -> Bool { @rng.below(100) < chance }
+
+// Unlike `happens`, this draws nothing at 0%, so an option that's off has no effect on later draws.
+// Using either in place of the other would change the scenarios whose chance is 0%.
+fn Generator.happens_if_enabled(edit self, chance: Percent) -> Bool {
+  chance > 0 and @happens(chance)
+}
 
 // Returns none if no other node is healthy.
 fn Generator.any_peer(edit self, node: NodeId) -> NodeId? {
@@ -143,7 +159,7 @@ fn Generator.add_request(edit self) {
   @casualties.retain(casualty => @now < casualty.tried_until)
   nodes = @healthy + @casualties.map(casualty => casualty.node)
   node = nodes[@rng.below(nodes.size)]
-  action = if @rng.below(100) < @workload.writes {
+  action = if @happens(@workload.writes) {
     sample = @any_sample()
     @any_write(sample)
   } else {
@@ -169,37 +185,45 @@ fn Generator.add_join(edit self) {
 
 // The fault strikes at about the time that the node's invalidations land, if it's writing.
 fn Generator.add_fault(edit self, kind: FaultKind, node: NodeId) {
-  if @happens(@workload.bystanders) { @add_request() } else { @add_write(node) }
-
-  lease = @workload.lease
-  can_spare_it = @spare_nodes > 0 and @healthy.size > 1
-  is_long = kind is not :crash | :cut and can_spare_it and @rng.chance(0.5)
-  length = if is_long { lease + @time_up_to(lease * 2) } else { @time_up_to(lease / 2) }
-  fault: Fault = match kind {
-    :stall => :stall(length)
-    :crash => :crash
-    :partition => :isolate(length)
-    :cut => {
-      peer = @any_peer(node) else return
-      @cut_from(peer)
-    }
-    :freeze => :freeze(length)
-  }
-
+  if @happens_if_enabled(@workload.bystanders) { @add_request() } else { @add_write(node) }
+  is_long = @outlasts_lease(kind)
+  fault = @any_fault(kind, node, is_long) else return
   step = Step { at: @now + @time_up_to(@workload.max_delay), node, action: :suffer(fault) }
   @steps.push(step)
   if is_long { @spare_nodes -= 1 }
-  if is_long or kind == :crash {
-    @healthy.retain(id => id != node)
-    @casualties.push(Casualty { node, tried_until: step.ends_at() + lease / 2 })
+  if is_long or kind == :crash { @add_casualty(node, step.ends_at()) }
+}
+
+// Draws whether a fault is a long one, which will probably cost the cluster its node.
+fn Generator.outlasts_lease(edit self, kind: FaultKind) -> Bool {
+  can_spare_node = @spare_nodes > 0 and @healthy.size > 1
+  kind is not :crash | :cut and can_spare_node and @rng.chance(0.5)
+}
+
+// Returns none for a cut, if there's no healthy node to cut this one off from.
+fn Generator.any_fault(edit self, kind: FaultKind, node: NodeId, is_long: Bool) -> Fault? {
+  // A crash or a cut doesn't use this length, but skipping the draw would change the later ones.
+  lease = @workload.lease
+  length = if is_long { lease + @time_up_to(lease * 2) } else { @time_up_to(lease / 2) }
+  match kind {
+    :stall => :stall(length)
+    :crash => :crash
+    :partition => :isolate(length)
+    :cut => if @any_peer(node) is some(peer) { @cut_from(peer) } else { none }
+    :freeze => :freeze(length)
   }
+}
+
+fn Generator.add_casualty(edit self, node: NodeId, fault_ends_at: Duration) {
+  @healthy.retain(id => id != node)
+  @casualties.push(Casualty { node, tried_until: fault_ends_at + @workload.lease / 2 })
 }
 
 // Rivals that can't reach each other are both still trying when one of them is removed, which is
 // when the rules about epochs matter.
 fn Generator.add_write(edit self, node: NodeId) {
   sample = @any_sample()
-  if @happens(@workload.rivals) and @any_peer(node) is some(rival) {
+  if @happens_if_enabled(@workload.rivals) and @any_peer(node) is some(rival) {
     cut = @cut_from(rival)
     @steps.push(Step { at: @now, node, action: :suffer(cut) })
     write = @any_write(sample)
