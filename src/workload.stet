@@ -11,6 +11,7 @@ import ./simulation/network { Conditions, Delay, Percent }
 import ./simulation/scenario { Action, Fault, NodeCount, Scenario, Step, default_lease, max_nodes }
 
 type SampleCount = Int where it >= 1
+type Interval = Duration where it >= 1ms, "must be at least 1ms", it <= 1h, "must be at most 1h"
 type TimeLimit = Duration where it >= 1ms, "must be at least 1ms"
 
 pub data Workload {
@@ -19,7 +20,7 @@ pub data Workload {
   requests: Size = 1000,  // how many requests the clients make
   samples: SampleCount = 4,  // how many records they use
   writes: Percent = 10,  // the percentage that are writes, half of them conditional
-  max_gap: Delay = 4ms,  // the longest time between two requests
+  max_gap: Interval = 4ms,  // the longest time between two requests
   deadline: TimeLimit? = none,  // how long a client waits for a read or an update
   stalls: Size = 3,  // how many writers stall
   crashes: Size = 1,  // how many writers crash
@@ -28,7 +29,7 @@ pub data Workload {
   freezes: Size = 0,  // how many writers stall with their clocks stopped, which is unsafe
   bystanders: Percent = 0,  // the percentage of those faults that needn't strike a writer
   rivals: Percent = 0,  // the percentage of the rest that cut a writer off from a rival
-  lease: Delay = default_lease,  // how long a permission to read lasts
+  lease: Interval = default_lease,  // how long a permission to read lasts
   max_delay: Delay = 5ms,  // the longest time that a packet takes
   loss: Percent = 2,  // the percentage of packets that are lost
   duplicates: Percent = 2,  // the percentage of packets that arrive twice

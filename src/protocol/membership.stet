@@ -22,7 +22,7 @@ pub type Membership {
   // For each node that has ever been a member, by the service's clock.
   pub readonly expiries: Map<NodeId, Duration>,
   // When each node's extra time ends, if it has had any since it last renewed. This is no lease.
-  pub readonly reprieves: Map<NodeId, Duration> = Map(),
+  pub readonly extra_time_ends: Map<NodeId, Duration> = Map(),
 }
   claim every member in @view.members { @expiries.has(member) }
 
@@ -37,9 +37,9 @@ pub fn Membership.new(node_count: Size, lease: Duration) -> Membership {
 // caught up, this removes those that have expired. Removing them only here means that the cluster
 // always keeps a member that has the records.
 //
-// If its own lease had expired too, the others may be coming back from the same outage, so they get
-// one lease's length of extra time. Each gets it only once until it next renews, or a member that's
-// always late would keep a crashed one in for good.
+// A renewal is late if the member's own lease has expired. The others may then be coming back from
+// the same outage, so they get one lease's length of extra time. Each gets it only once until it
+// next renews, or a member that's always late would keep a crashed one in for good.
 //
 // The node counts its lease from `asked_at`, by its own clock, and the service counts it from
 // `now`. So however long the messages take, the node stops serving before the service gives up on
@@ -55,9 +55,9 @@ pub fn Membership.renew(
   // has caught up renews. Nobody else is added.
   claim every other, expiry in old @expiries {
     if other != node {
-      is_spared = @reprieves.get(other) is some(end) and now < end
+      has_extra_time = @extra_time_ends.get(other) is some(end) and now < end
       is_pushed_out =
-        has_caught_up and (old @view).members.has(node) and now >= expiry and not is_spared
+        has_caught_up and (old @view).members.has(node) and now >= expiry and not has_extra_time
       @view.members.has(other) == ((old @view).members.has(other) and not is_pushed_out)
     }
   }
@@ -67,14 +67,14 @@ pub fn Membership.renew(
   // Extra time comes only from a late renewal by a member that has caught up. It lasts one lease,
   // and doesn't change until its holder renews.
   claim every other in (old @view).members {
-    is_late = has_caught_up and (old @view).members.has(node) and now >= (old @expiries)[node]
-    @reprieves.get(other)
+    is_late = (old @view).members.has(node) and now >= (old @expiries)[node]
+    @extra_time_ends.get(other)
       == if other == node {
         none
-      } else if is_late and not (old @reprieves).has(other) {
+      } else if has_caught_up and is_late and not (old @extra_time_ends).has(other) {
         some(now + @lease)
       } else {
-        (old @reprieves).get(other)
+        (old @extra_time_ends).get(other)
       }
   }
 
@@ -99,23 +99,25 @@ pub fn Membership.renew(
 
   if @has_removed(node) { return :removed }
   edit expiry = @expiries.get_or_insert(node, now + @lease)
-  had_expired = now >= expiry
+  is_late = now >= expiry
   expiry = max(expiry, now + @lease)
-  _ = @reprieves.swap_remove(node)
+  _ = @extra_time_ends.swap_remove(node)
 
   if not @view.members.has(node) {
     @view.members.add(node)
     @view.epoch += 1
   } else if has_caught_up {
-    if had_expired {
-      spec before = @reprieves
+    if is_late {
+      spec before = @extra_time_ends
       for member in @view.members {
         invariant every other in @view.members {
           is_new = other != node and not before.has(other) and not _rest.has(other)
-          @reprieves.get(other) == if is_new { some(now + @lease) } else { before.get(other) }
+          @extra_time_ends.get(other) == if is_new { some(now + @lease) } else { before.get(other) }
         }
 
-        if member != node and not @reprieves.has(member) { @reprieves[member] = now + @lease }
+        if member != node and not @extra_time_ends.has(member) {
+          @extra_time_ends[member] = now + @lease
+        }
       }
     }
 
@@ -127,7 +129,7 @@ pub fn Membership.renew(
 }
 
 fn Membership.has_time_left(self, member: NodeId, now: Duration) -> Bool {
-  now < @expiries[member] or (@reprieves.get(member) is some(end) and now < end)
+  now < @expiries[member] or (@extra_time_ends.get(member) is some(end) and now < end)
 }
 
 pub fn Membership.has_removed(self, node: NodeId) -> Bool {

@@ -20,7 +20,9 @@ pub spec type Archive {
   }
   claim nobody_returns(@views)
   // Each replica has kept its own rules, in true views, and has heard only what another has said.
-  claim every id, diary in @diaries { diary.is_sound(id) and has_true_views(@views, id, diary) }
+  claim every id, diary in @diaries {
+    diary.is_sound(id) and has_true_views(@views, id, diary.views)
+  }
   claim every diary in @diaries {
     every message in diary.heard {
       was_said(@diaries, message) and is_traced(@views, @diaries, @floors, message)
@@ -67,8 +69,9 @@ pub spec fn is_true_view(views: [View], view: View) -> Bool {
   views.get(view.epoch) is some(made) and identical(made, view)
 }
 
-pub spec fn has_true_views(views: [View], id: Int, diary: Diary) -> Bool {
-  every epoch, view in diary.views {
+// True if each view that a node has `known`, by epoch, is the service's and has the node in it.
+pub spec fn has_true_views(views: [View], id: Int, known: SpecMap<Size, View>) -> Bool {
+  every epoch, view in known {
     view.epoch == epoch and is_true_view(views, view) and view.members.has(id)
   }
 }
@@ -153,7 +156,9 @@ pub spec fn Archive.with_view(self, view: View) -> Archive {
 // `epoch` is the one that the node is now in.
 pub spec fn Archive.with_diary(self, id: NodeId, diary: Diary, epoch: Size) -> Archive {
   require id < @diaries.size, diary.extends(@diaries[id]), epoch >= @epochs[id]
-  require diary.is_sound(id), has_true_views(@views, id, diary), writes_above(diary, @floors[id])
+  require diary.is_sound(id),
+    has_true_views(@views, id, diary.views),
+    writes_above(diary, @floors[id])
   require starts_blank(@diaries[id], diary, epoch)
   require every message in diary.heard { was_said(@diaries, message) }
   require every imported in diary.imports {

@@ -27,12 +27,6 @@ spec fn was_offered(archive: Archive, snapshot: Snapshot, sample: Sample) -> Boo
     and is_member(archive.views, snapshot.newcomer, snapshot.epoch)
 }
 
-spec fn has_true_views(archive: Archive, node: Node) -> Bool {
-  every epoch, view in node.given.views {
-    view.epoch == epoch and is_true_view(archive.views, view) and view.members.has(node.id)
-  }
-}
-
 spec fn have_unique_ids(requests: [Request]) -> Bool {
   every one in requests {
     every other in requests { one.id != other.id or one == other }
@@ -61,8 +55,8 @@ spec fn after_input(
   opaque
 
   require is_archived(archive, before, sample),
-    has_true_views(archive, before),
-    has_true_views(archive, after)
+    has_true_views(archive.views, before.id, before.given.views),
+    has_true_views(archive.views, after.id, after.given.views)
   require after.id == before.id, after.view.epoch >= before.view.epoch
   require identical(after.given.start, before.replicas)
   require after.accounts_for(outputs),

@@ -16,7 +16,7 @@ import /src/protocol/records {
 }
 import /src/protocol/replica { Message }
 import ./archive {
-  Archive, Offer, is_current, is_member, is_true_view, lost_updates_are_never_seen,
+  Archive, Offer, has_true_views, is_current, is_member, is_true_view, lost_updates_are_never_seen,
   lost_updates_have_rivals, members_are_up_to_date, reads_are_real, some_member_has_caught_up,
   starts_blank, stays_a_member, updates_skip_nothing, was_said, writes_above,
 }
@@ -78,9 +78,7 @@ pub type Deployment {
     }
   }
   claim every id, machine in @machines {
-    every epoch, view in machine.node.given.views {
-      view.epoch == epoch and is_true_view(@archive.views, view) and view.members.has(id)
-    }
+    has_true_views(@archive.views, id, machine.node.given.views)
   }
   claim every id, machine in @machines {
     every renewal in machine.renewals {
@@ -265,10 +263,7 @@ pub fn Deployment.deliver(edit self, id: NodeId, input: Input) -> List<Output> {
     given.0 != @sample or was_said(@archive.diaries, given.1)
   }
 
-  prove every epoch, view in node.given.views {
-    view.epoch == epoch and is_true_view(@archive.views, view) and view.members.has(id)
-  }
-
+  prove has_true_views(@archive.views, id, node.given.views)
   proof outputs_are_explained(outputs, node, @requests, @sample)
   prove every machine in old @machines {
     every output in machine.outputs {

@@ -123,7 +123,8 @@ fn Deployment.recover(edit self, running: [NodeId]) {
   }
 }
 
-// The proofs would allow a node that panics, stays stuck, or serves a request twice.
+// The proofs would allow a node that panics or stays stuck. They do rule out serving a request
+// twice (rule 10), and this checks that too.
 test "whatever the adversary did, the survivors recover and serve each request once" (seed: Int) {
   var rng = random.new(seed), world = Deployment(4, 100ms, "oat")
   var asked_of = Map<RequestId, NodeId>()

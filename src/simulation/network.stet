@@ -6,6 +6,7 @@ pub const min_delay = 1ms
 
 pub type Percent = Int where 0 <= it <= 100
 
+// How long a packet takes.
 pub type Delay = Duration
   where it >= min_delay, "must be at least 1ms", it <= 1h, "must be at most 1h"
 
