@@ -1,53 +1,84 @@
 # Invalidate Then Validate
 
-Replicas of a laboratory's sample locations under the Hermes protocol, with a simulator that tries
-to break them. Any replica answers reads from its own copy. To write, it invalidates every other
-member's copy with the new value and timestamp, waits for their acknowledgments, and then marks the
-value readable. If it stalls or crashes on the way, it's removed once its lease (its permission to
-read) has expired, and a survivor replays the write. A newcomer can take its place: it joins empty,
-copies the records from a member while the others go on serving, and refuses clients until then.
+This program simulates a cluster that keeps a laboratory's sample locations under the Hermes
+protocol. Use it to see what clients are told when nodes crash, stall or lose touch, and to check
+that no answer is ever stale.
 
-Each run prints its history, lists the replayed writes, and checks the rules in [NOTES.md](NOTES.md).
+Every node holds a copy of every record, and answers reads from its own. To write, a node invalidates
+all the other copies by sending them the new value, waits for their acknowledgments, and then marks
+the value readable. If it crashes on the way, another node *replays* the write to finish it.
 
-## Running it
+## A first run
+
+This script is examples/crashed-writer.txt:
+
+    # n0's write reaches only n1, and then n0 crashes. The survivors finish the write.
+    nodes 3
+
+    0ms    n0  cut n2 5ms
+    0ms    n0  write barley-17 freezer-B
+    1ms    n0  crash
+    5ms    n1  read barley-17   # n1's copy is invalidated, so this waits for the replay.
+    5ms    n2  read barley-17   # The write hasn't completed, so n2 may give the old version.
+    150ms  n2  read barley-17
+
+Build the program, and run the script:
 
     stet build
     tmp/main run examples/crashed-writer.txt
-    tmp/main run examples/competing-updates.txt --show messages
-    tmp/main run examples/replaced-nodes.txt
-    tmp/main random 7 --nodes 7 --crashes 2 --loss 10
-    tmp/main random 7 --cuts 3 --deadline 30ms
-    tmp/main sweep 1 1000 --samples 1 --writes 50
-    tmp/main sweep 1 1000 --nodes 3 --joins 5 --crashes 7
 
-`random` makes a scenario from a seed, and `sweep` makes one for each seed in a range. The same
-seed and options always give the same run, and `random --help` lists the options. The exit code is
-0 if every check passes, 1 if one fails, and 2 for a wrong command line or script.
+It prints this report:
 
-A run gives up if its nodes don't settle, as can happen with `--loss 95`. Totals then ends with a
-line such as `gave up: at 11055.0ms, before the nodes had settled`, and a sweep's line has `gave up, `
-before its `ok` or `FAILED`. The checks still judge the run as it stood, and decide the exit code. So
-such a run may fail only for want of time, or pass without having shown much.
-
-By default, each fault strikes a node that has just been asked to write. `--cuts` adds links that go
-down between two nodes, `--bystanders` aims some faults at any node, and `--rivals` gives some of
-those writers a rival that writes the same record from beyond a cut link. `--requests` counts
-such a pair as one request. `--joins` starts newcomers at drawn times, and about a quarter of them
-are struck by one of the faults just after they ask to join. `--deadline` gives every read and update
-a time limit, as `within` does in a script.
-
-The first run's report includes these lines:
-
+    History
+          0.0ms  n0 is cut off from n2 for 5ms
+          0.0ms  n0 is asked #0: write barley-17 freezer-B
+          0.0ms  n0 begins #0 as v2.n0
           1.0ms  n0 crashes
           5.0ms  n1 is asked #1: read barley-17
+          5.0ms  n2 is asked #2: read barley-17
+          5.0ms  n2 answers #2: found barley-17 v0 (no location)
         101.0ms  n0 is removed, as its lease has expired; epoch 1 begins
         104.0ms  n1 answers #1: found barley-17 v2.n0 (freezer-B)
+        150.0ms  n2 is asked #3: read barley-17
+        150.0ms  n2 answers #3: found barley-17 v2.n0 (freezer-B)
 
     Replayed writes
       barley-17 v2.n0 (freezer-B): replayed by n1, n2; finished by n1 at 104.0ms
 
-`v2.n0` is a version: its counter is 2 and its author is node n0. Every record starts at `v0`. With
-`--show messages`, a newcomer's request for the records is a `FETCH`, and the reply is a `COPY`.
+    Totals
+      reads: 3 done
+      writes: 1 unanswered
+      survivors: n1, n2
+
+    Checks
+      ok      no replica answered from an invalidated copy
+      ok      no answer was older than one given before its request began
+      ok      at most one conditional update of each version succeeded
+      ok      no conditional update overwrote a write that it hadn't seen
+      ok      every read returned a real write, and never a lost update
+      ok      no node was removed during its lease, or served a client afterwards
+      ok      the survivors finished every write, and agree
+
+The checks judge the run by the rules in [NOTES.md](NOTES.md). The exit code is 0 if every check
+passes, 1 if one fails, and 2 for a wrong command line or script. Add `--show faults` to leave the
+requests out of the history, or `--show messages` to see the packets between the nodes too. There
+are four more scripts in examples/.
+
+## The words that it uses
+
+- A **version** such as `v2.n0` has a counter, 2, and an author, n0. Every record starts at `v0`.
+- The **members** are the nodes that a write has to reach. One **membership service** decides who
+  they are.
+- A **lease** is the service's permission for a member to serve clients for a while. A member can be
+  removed once its lease has expired, and it then stays out for good.
+- An **epoch** is a period in which the members don't change. A new one begins whenever the service
+  admits or removes nodes.
+- A running node **looks** at its timers at every multiple of 10ms. That's when it asks to renew its
+  lease, repeats what has gone unanswered, and gives up on requests whose time is up.
+- A **newcomer** is a node that joins later, with no records. It refuses clients until it has
+  **caught up** by copying the records from a member, its **donor**, while the others go on serving.
+  Its request shows as a `FETCH`, and the donor's reply as a `COPY`.
+- The **survivors** are the members that have caught up and haven't crashed when the run ends.
 
 ## Scripts
 
@@ -58,15 +89,15 @@ word that begins with `#` starts a comment, so `shelf#2` is a name. Packets take
 | Action | What happens |
 |-|-|
 | `read SAMPLE` | A client asks the node where the sample is. |
-| `write SAMPLE LOCATION` | A plain write, which never loses. |
-| `update SAMPLE LOCATION if VERSION` | A conditional update. It's *outdated* if the record is at another version, and *lost* if a concurrent write beats it. |
-| `update SAMPLE LOCATION` | The same, on the newest version that any client has been told of. |
+| `write SAMPLE LOCATION` | A client makes a plain write, which never loses. |
+| `update SAMPLE LOCATION if VERSION` | A client makes a conditional update. It's *outdated* if the record is at another version, and *lost* if a concurrent write beats it. |
+| `update SAMPLE LOCATION` | The update is based on the newest version that any client has been told of. |
 | `join` | An empty newcomer starts. It takes the next unused number, and no earlier step may name it. |
 | `crash` | The node stops for good. |
 | `stall TIME` | It pauses, and then handles all that arrived meanwhile. |
 | `isolate TIME` | It can reach neither the other nodes nor the membership service. |
 | `cut NODE TIME` | Its link to one other node is down. That blocks a write while it lasts, since both ends keep their leases. |
-| `freeze TIME` | A stall that stops its clock too. Leases can't tolerate that, so examples/stopped-clock.txt shows the checks catching a stale read. |
+| `freeze TIME` | It stalls, and its clock stops too. Leases can't tolerate that, so examples/stopped-clock.txt shows the checks catching a stale read. |
 
 A `read` or an `update` may end with `within TIME`, as in `15ms n0 read oat within 30ms`. If it's
 still waiting when its node next looks after that long, a read is *refused* and an update is *lost*,
@@ -74,6 +105,33 @@ still waiting when its node next looks after that long, a read is *refused* and 
 the client can start afresh. **An update that has already begun doesn't run out of time,** since it
 may still take effect. Its client waits for the true answer, and gets none if the node crashes or is
 removed first.
+
+## Random runs
+
+`random` makes a scenario from a seed and prints its report. `sweep` runs each seed in a range, and
+prints a line for each. The same seed and options always give the same run, and `random --help` lists
+the options.
+
+    tmp/main random 7 --nodes 7 --crashes 2 --loss 10
+    tmp/main random 7 --cuts 3 --deadline 30ms
+    tmp/main sweep 1 1000 --samples 1 --writes 50
+    tmp/main sweep 1 1000 --nodes 3 --joins 5 --crashes 7
+
+By default, each fault strikes a node that has just been asked to write. These options add to that:
+
+- `--cuts` adds links that go down between two nodes.
+- `--bystanders` aims some faults at any node.
+- `--rivals` gives some of the struck writers a rival, which writes the same record from beyond a cut
+  link. `--requests` counts such a pair as one request.
+- `--joins` starts newcomers at drawn times, on top of `--requests`. About a quarter of them are
+  struck by one of the faults just after they ask to join.
+- `--deadline` gives every read and update a time limit, as `within` does in a script. The rest of
+  the scenario is the same with it or without it.
+
+A run gives up if its nodes don't settle, as can happen with `--loss 95`. Totals then ends with a
+line such as `gave up: at 11055.0ms, before the nodes had settled`, and a sweep's line has `gave up, `
+before its `ok` or `FAILED`. The checks still judge the run as it stood, and decide the exit code. So
+such a run may fail only for want of time, or pass without having shown much.
 
 ## Limits
 
@@ -118,30 +176,29 @@ So a cluster can still shrink to one member, and a crash of that one then loses 
 
 These hold for the code that the nodes and the membership service run, with any number of nodes and
 records, however their messages are lost, repeated or reordered, and whoever joins, stalls, crashes
-or is removed. The numbers are those of the rules in NOTES.md. To read the claims, start with
+or is removed. The rules' numbers are those in NOTES.md. To read the claims, start with
 src/safety/rules.stet.
 
-1. A replica never answers from an invalidated copy.
-2. Once a client has read or written a version, no read that's asked later returns an older one, and
-   any write that's asked later gets a newer one.
-3. Of the conditional updates based on one version, at most one succeeds. An update that somebody
-   read counts as a success, even if its own client never got an answer.
-4. A successful update directly follows the version that it was based on. No version between the two
-   is ever read, or reported as written.
-5. A read returns the blank record or what a client asked to write to that record, and never an
-   update that was reported lost. A request that's refused or runs out of time writes nothing. An
-   update that has begun is only reported lost once a newer write has begun too.
-6. A node isn't removed while its lease runs, and until then every node that has heard of it counts
-   it as a member. Once removed, it stays out, answers no read and begins no write. A node that has
-   caught up and has a lease refuses nobody, unless their time has run out.
-7. That the survivors finish a crashed author's write, and agree, is only tested.
-8. A newcomer answers no read and begins no write until it has caught up.
-9. Every member that has caught up holds each record at least as new as any client has been told of.
-   The last such member is never removed, but it may crash and take the records with it.
-10. A request only runs out of time if it has a limit, and that long has passed on its node's clock
-    since the node got it. No request is carried out twice, or answered twice.
-11. Once a silent member's lease and any extra time so far are over, two renewals by members that
-    have caught up remove it, if they're at least a lease apart. That holds however short the lease.
+- **Rule 1.** A node never answers from an invalidated copy.
+- **Rule 2.** Once a client has read or written a version, no read that's asked later returns an older
+  one, and any write that's asked later gets a newer one.
+- **Rule 3.** Of the conditional updates based on one version, at most one succeeds. An update that
+  somebody read counts as a success, even if its own client never got an answer.
+- **Rule 4.** A successful update directly follows the version that it was based on. No version
+  between the two is ever read, or reported as written.
+- **Rule 5.** A read returns the blank record or what a client asked to write to that record, and
+  never an update that was reported lost. A request that's refused or runs out of time writes nothing.
+  An update that has begun is only reported lost once a newer write has begun too.
+- **Rule 6.** A node isn't removed while its lease runs, and until then every node that has heard of
+  it counts it as a member. Once removed, it stays out, answers no read and begins no write. A node
+  that has caught up and has a lease refuses nobody, unless their time has run out.
+- **Rule 8.** A newcomer answers no read and begins no write until it has caught up.
+- **Rule 9.** Every member that has caught up holds each record at least as new as any client has been
+  told of. The last such member is never removed, but it may crash and take the records with it.
+- **Rule 10.** A request only runs out of time if it has a limit, and that long has passed on its
+  node's clock since the node got it. No request is carried out twice, or answered twice.
+- **Rule 11.** Once a silent member's lease and any extra time so far are over, two renewals by members
+  that have caught up remove it, if they're at least a lease apart. That holds however short the lease.
 
 The service is proved to give extra time and remove members exactly by the rule above, and to extend
 only the lease of the node that asks. It's also proved that each answer suits its request, that a
@@ -149,7 +206,7 @@ message about one record never reaches another record's replica, and that a node
 an older membership.
 
 The script reader is proved to accept nothing beyond the [limits](#limits), and the options' types
-keep them within theirs. That all else is accepted, and the wording of refusals, is only tested.
+keep them within theirs.
 
 The proofs don't rule out a node that panics, one that answers late or never, or a newcomer that
 never catches up. They stop at `Node.handle` and `Membership.renew`, and assume the following:
@@ -162,21 +219,25 @@ never catches up. They stop at `Node.handle` and `Membership.renew`, and assume 
 
 ## What's only tested
 
-- That the simulator meets those assumptions.
-- Rule 7: that writes finish, that the survivors end up agreeing, and that they answer every request.
-- That an outage of every node costs no member if all are back in time, and how soon a crashed
-  member is removed in a whole run.
-- That a newcomer does catch up, how soon, and that it refuses each request until then.
-- That no node panics. This and the two points above are also tried, apart from the timing, with
-  packets that come very late, many times, or to the wrong node.
-- That a donor sends each newcomer one copy on waking, however many `FETCH`es waited for it.
-- That a node serves each record's requests in the order asked.
-- That a waiting request does run out at its node's first look once its time is up, in the order
-  asked and after other refusals, and that the remaining requests keep their order.
-- That each record behaves as a single copy would. Histories of 300 requests are searched for an
-  order that explains them, in which each lost update needs a rival that overlaps it.
-- That a run says so when it gives up.
-- The checker and the report, and the workload and the script reader apart from their limits.
+Tests check the following, and no proof does.
+
+- The simulator meets the proofs' assumptions.
+- The survivors finish a crashed author's write and end up agreeing, which is **rule 7**. They also
+  answer every request that they get.
+- An outage of every node costs no member if all are back in time, and a whole run removes a crashed
+  member soon.
+- A newcomer does catch up, as soon as NOTES.md says, and refuses each request until then.
+- No node panics. This, rule 7 and catching up are also tried, apart from their timing, with packets
+  that come very late, many times, or to the wrong node.
+- A donor sends each newcomer one copy on waking, however many `FETCH`es waited for it.
+- A node serves each record's requests in the order asked.
+- Waiting requests do run out at their node's first look once their time is up, in the order asked
+  and after other refusals. The remaining requests keep their order.
+- Each record behaves as a single copy would. Histories of 300 requests are searched for an order
+  that explains them, in which each lost update needs a rival that overlaps it.
+- A run says so when it gives up.
+- The checker, the report and the workload do their jobs. The script reader and the options accept
+  all that's within the limits, and word their refusals rightly.
 
 Each run also checks its own history against rules 1 to 7, and rule 8 if a node joins. Rule 7's
 check covers rule 9. test/run.sh does so for 5,000 seeds, 2,000 of them with joins and 1,000 with
@@ -194,3 +255,8 @@ removed, and the proofs refuse both.
 - src/safety has the rest of the proof. deployment.stet puts the real nodes under an adversary,
   argument.stet says why the protocol is safe, newcomers.stet why catching up is, and rules.stet has
   what clients can rely on. removal.stet has rule 11.
+- src/script.stet reads a scenario, src/workload.stet draws one from a seed, and src/report.stet puts
+  a run into words.
+- A module's tests lie beside it, and share src/fixtures.tests. src/end_to_end has whole reports by
+  subject. src/drawn_runs.tests and src/linearizable.tests judge random runs, and the scripts in
+  test/ put sweeps and large runs through the built program.
