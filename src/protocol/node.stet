@@ -506,7 +506,14 @@ fn Node.serve_next(edit self, sample: Str, edit outputs: List<Output>) -> Bool {
         }
       }
 
-      prove if (old self).announces_writes(old outputs) { @announces_writes(outputs) }
+      prove if (old self).announces_writes(old outputs) { @announces_writes(outputs) } by {
+        prove every other, _ in @replicas {
+          every stamp, write in diary_of(old @replicas, other).writes {
+            diary_of(@given.start, other).writes.has(stamp)
+              or outputs.has(:began(write.request.id, stamp))
+          }
+        }
+      }
     }
   }
 
