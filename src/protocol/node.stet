@@ -409,12 +409,7 @@ fn Node.replay_each(edit self, samples: [Sample], now: Duration, edit outputs: L
   claim @keeps_accounts(outputs, old self, old outputs)
   claim @obeys_lease(outputs, old outputs, now)
 
-  for sample in samples {
-    invariant @keeps_accounts(outputs, old self, old outputs)
-    invariant @obeys_lease(outputs, old outputs, now)
-
-    @replay(sample, now, edit outputs)
-  }
+  for sample in samples { @replay(sample, now, edit outputs) }
 }
 
 fn Node.replay(edit self, sample: Str, now: Duration, edit outputs: List<Output>) {
