@@ -22,10 +22,10 @@ These are the ones that neither SPEC.md nor README.md gives.
 ### Requests
 - A node's requests for a record wait while its copy is invalid. A node without a lease refuses its
   requests, including those that were waiting.
-- A write or an update that has begun is never refused, and there's no answer of "outcome unknown".
-  Unlike in Hermes, an update's author reports it lost only once a newer write is readable, and
-  acknowledges no replay of it meanwhile. Otherwise a replay could finish an update whose client had
-  been told that it lost, which would break rule 5.
+- A write or an update that has begun is never refused. It may take effect even if its client never
+  gets an answer, and there's no answer of "outcome unknown". Unlike in Hermes, an update's author
+  reports it lost only once a newer write is readable, and acknowledges no replay of it meanwhile.
+  Otherwise a replay could finish an update that was reported lost, which would break rule 5.
 - Also unlike in Hermes, a replica doesn't acknowledge a write that's older than the one it holds,
   even a plain write. Otherwise that write could become readable between an update and the version
   that the update was based on, which would break rule 4. An overtaken plain write still succeeds,
