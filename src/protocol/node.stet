@@ -310,8 +310,7 @@ fn Node.tick(edit self, now: Duration, edit outputs: List<Output>) {
     outputs.push(:transfer(donors, :fetch(@id)))
   }
 
-  due = @timeouts.filter((_, timeout) => timeout.due <= now).keys()
-  @replay_each(due, now, edit outputs)
+  @replay_each(@due_replays(now), now, edit outputs)
 
   // A node that may not serve refuses its requests for that reason, even if their time is up too.
   if @may_serve(now) and has_passed(@next_deadline, now) { @refuse_out_of_time(now, edit outputs) }
@@ -403,6 +402,10 @@ fn broadcast(replica: Replica, sample: Str, take message: Message) -> Output {
   }
 
   :send(recipients, sample, message)
+}
+
+fn Node.due_replays(self, now: Duration) -> List<Sample> {
+  @timeouts.filter_map((sample, timeout) => if timeout.due <= now { sample } else { none })
 }
 
 fn Node.replay_each(edit self, samples: [Sample], now: Duration, edit outputs: List<Output>) {
